@@ -1,0 +1,15 @@
+# Notes
+
+## Open questions about the spec
+- **What does it mean for an interview to "count toward effort"?** Hours fished are expanded from the counts, as is usual in a roving survey, and adding the interviews' hours would count those anglers twice. So we take it to mean that the interview's hours are always in the fishing time that catch is divided by. An interview in a shift whose counts were all zero adds no hours fished, and the report points it out.
+- **Should very short unfinished trips be dropped?** Many departments drop those under half an hour, but that would drop interviews with no catch. We keep them, with less weight.
+- **What error should a group with one sampled day have?** We say that it's unknown, and that the season's error is "at least" that of the other groups. We don't borrow a variance from another month.
+- **What are the types of day?** We use two: weekdays, and weekends together with holidays.
+
+## Rules that must always hold
+1. Every day of a lake's season is in exactly one sampling group.
+2. An interview with no catch always counts toward effort, so it never raises a catch estimate.
+3. A group with no samples is reported as unestimated, never as zero, and a season total that leaves it out says so.
+4. A group with a single sampled day never claims zero error, and nor does a total that includes it.
+5. A shift that is seldom drawn, or a long trip that is often met, doesn't tilt the totals.
+6. No row of the survey is silently dropped or counted twice. A row that can't be used stops the report, and is named.
