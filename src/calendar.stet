@@ -1,0 +1,45 @@
+// Divides a season into sampling groups, one for each month and type of day.
+import time { Date, YearMonth }
+
+// A holiday is a weekend day, since people fish then as they do on a Saturday.
+pub type DayType = weekday | weekend
+
+pub data GroupKey { month: YearMonth, day_type: DayType }
+
+pub fn GroupKey.label(self) -> Text { "{@month} {@day_type.name}s" }
+
+// Includes both its first day and its last.
+pub data Season { first_day: Date, last_day: Date, holidays: Set<Date> }
+
+pub fn Season.group_of(self, date: Date) -> GroupKey {
+  claim result.month.year == date.year and result.month.month == date.month
+  claim (result.day_type == :weekday) == (date.weekday() <= 5 and not @holidays.has(date))
+
+  is_day_off = date.weekday() is 6 | 7 or @holidays.has(date)
+  GroupKey { month: date.year_month(), day_type: if is_day_off { :weekend } else { :weekday } }
+}
+
+// Returns the days of each group. A month's type of day with no days in the season has no group.
+pub fn Season.groups(self) -> Map<GroupKey, List<Date>> {
+  // Every day of the season is in its own group.
+  claim every date: Date {
+    if is_in_season(self, date) {
+      result.get(@group_of(date)) is some(dates) and dates.has(date)
+    }
+  }
+
+  // A group has no other days, and none of them twice.
+  claim every key, dates in result {
+    every date in dates { is_in_season(self, date) and @group_of(date) == key }
+  }
+
+  claim every _, dates in result {
+    every date in dates { dates.count_of(date) == 1 }
+  }
+
+  @first_day.through(@last_day).group_by(date => @group_of(date))
+}
+
+spec fn is_in_season(season: Season, date: Date) -> Bool {
+  season.first_day.day_number() <= date.day_number() <= season.last_day.day_number()
+}
