@@ -1,0 +1,3 @@
+date,name
+2026-05-25,Memorial Day
+2026-07-03,Independence Day (observed)
