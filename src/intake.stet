@@ -2,12 +2,13 @@
 import csv
 import time { Date }
 import unicode
-import ./calendar { Season }
+import ./calendar { DayType, GroupKey, Season }
 import ./sheet { Refusal }
+import ./shifts { ClockTime, Probability, Shift }
 import ./survey { Lake }
 
 // The text of each file.
-pub data Files { lakes: Text, holidays: Text? }
+pub data Files { lakes: Text, holidays: Text?, shifts: Text }
 
 // Stops at the first file with mistakes, since the later ones refer to its rows.
 pub fn read_survey(files: Files) -> List<Lake> {
@@ -21,6 +22,14 @@ pub fn read_survey(files: Files) -> List<Lake> {
   if intake.lakes.is_empty() {
     fail sheet.Mistakes { messages: ["lakes.csv: there are no lakes"] }
   }
+
+  sheet.each_row<ShiftRow>(
+    "shifts.csv",
+    files.shifts,
+    ["lake", "month", "day_type"],
+    row => intake.add_shift(row),
+  )
+  intake.check_probabilities()
 
   intake.lakes.values()
 }
@@ -47,4 +56,78 @@ fn Intake.add_lake(edit self, row: LakeRow) {
 
   season = Season { first_day: row.first_day, last_day: row.last_day, holidays: @holidays }
   @lakes[key] = Lake(row.lake, season)
+}
+
+fn Intake.lake_named(self, name: Str) -> edit Lake fails Refusal {
+  @lakes.get(unicode.name_key(name)) else fail Refusal { reason: "{name} isn't in lakes.csv" }
+}
+
+// A blank lake, month or type of day stands for all of them.
+data ShiftRow {
+  lake: Name?,
+  month: time.Month?,
+  day_type: DayType?,
+  shift: Name,
+  start: ClockTime,
+  end: ClockTime,
+  probability: F64,
+}
+
+ShiftRow is csv.Csv
+
+fn ShiftRow.applies_to(self, key: GroupKey) -> Bool {
+  (@month is none or @month == key.month.month) and (@day_type is none or @day_type == key.day_type)
+}
+
+fn Intake.add_shift(edit self, row: ShiftRow) {
+  probability = read_probability(row.probability)
+    else fail Refusal { reason: "probability: must be from 0.000001 to 1" }
+  shift = Shift { name: row.shift, start: row.start, end: row.end, probability }
+  if shift.minutes() == 0 { fail Refusal { reason: "the shift ends as it starts" } }
+
+  if row.lake is some(name) {
+    schedule(edit @lake_named(name), shift, row)
+  } else {
+    for _, edit lake in @lakes { schedule(edit lake, shift, row) }
+  }
+}
+
+fn read_probability(number: F64) -> Probability? {
+  Probability.of(try shifts.Chance.from_float(number, :half_even))
+}
+
+fn schedule(edit lake: Lake, shift: Shift, row: ShiftRow) {
+  shift_key = unicode.name_key(shift.name)
+  for key, edit group in lake.groups {
+    if not row.applies_to(key) { continue }
+    place = "{lake.name} on {key.label()}"
+    if group.shifts.has(shift_key) {
+      fail Refusal { reason: "{shift.name} is listed twice for {place}" }
+    }
+
+    for _, other in group.shifts {
+      if shift.overlaps(other) {
+        fail Refusal { reason: "{shift.name} overlaps {other.name} for {place}" }
+      }
+    }
+
+    group.shifts[shift_key] = shift
+  }
+}
+
+// A group may have no shifts at all. It then can't have samples, and is reported as unestimated.
+fn Intake.check_probabilities(self) {
+  var messages = List<Text>()
+  for _, lake in @lakes {
+    for key, group in lake.groups {
+      total = shifts.total_probability(group.shifts.values())
+      if group.shifts.is_empty() or shifts.is_whole_day(total) { continue }
+      messages.push(
+        "shifts.csv: the probabilities for {lake.name} on {key.label()} add up to "
+          + "{total.text().without_trailing_zeros()}, not 1"
+      )
+    }
+  }
+
+  if not messages.is_empty() { fail sheet.Mistakes { messages } }
 }

@@ -1,6 +1,7 @@
 const valid = Files {
   lakes: "lake,first_day,last_day\nMirror,2026-06-01,2026-06-30\n",
   holidays: none,
+  shifts: "shift,start,end,probability\nAM,06:00,14:00,0.4\nPM,14:00,22:00,0.6\n",
 }
 
 fn mistakes(files: Files) -> List<Text> {
@@ -36,4 +37,49 @@ test "a file needs its columns, and a survey needs a lake" {
   expect mistakes(Files { ..valid, holidays: "" }) == ["holidays.csv: there's no column named date"]
   expect mistakes(Files { ..valid, lakes: "lake,first_day,last_day\n" })
     == ["lakes.csv: there are no lakes"]
+}
+
+const shifts_header = "lake,month,day_type,shift,start,end,probability\n"
+
+test "a shift applies to the groups that its row matches" {
+  lakes = valid.lakes + "Long,2026-06-01,2026-07-31\n"
+  rows = shifts_header + """
+    ,6,,AM,06:00,14:00,0.5
+    ,6,weekday,PM,14:00,22:00,0.5
+    ,6,weekend,Late,14:00,02:00,0.5
+    long,7,weekend,Day,06:00,22:00,1
+    """
+  names = read_survey(Files { ..valid, lakes, shifts: rows })
+    .map(lake => lake.groups.map((_, group) => group.shifts.keys().join("+")).join(","))
+  expect names == ["am+pm,am+late", "am+pm,am+late,,day"]
+}
+
+test "every mistake in shifts.csv is named" {
+  rows = shifts_header + """
+    ,,,AM,06:00,14:00,0.5
+    ,,weekend,am,14:00,15:00,0.5
+    ,,,Night,22:00,06:01,0.5
+    ,,,PM,14:00,14:00,0.5
+    ,,,PM,14:00,22:00,0
+    ,,,PM,14:00,22:00,50
+    Long,,,PM,14:00,22:00,0.5
+    ,,,PM,2 pm,22:00,0.5
+    """
+  expect mistakes(Files { ..valid, shifts: rows }) == [
+    "shifts.csv:3: am is listed twice for Mirror on 2026-06 weekends",
+    "shifts.csv:4: Night overlaps AM for Mirror on 2026-06 weekdays",
+    "shifts.csv:5: the shift ends as it starts",
+    "shifts.csv:6: probability: must be from 0.000001 to 1",
+    "shifts.csv:7: probability: must be from 0.000001 to 1",
+    "shifts.csv:8: Long isn't in lakes.csv",
+    "shifts.csv:9: start: must be a time on the 24-hour clock, such as 14:30",
+  ]
+}
+
+test "a day's probabilities add up to 1, give or take rounding" {
+  third = each("0.33", "0.333333333333333")
+  thirds = ",,,A,06:00,10:00,{third}\n,,,B,10:00,14:00,{third}\n,,,C,14:00,18:00,{third}\n"
+  expect mistakes(Files { ..valid, shifts: shifts_header + thirds }).is_empty()
+  expect mistakes(Files { ..valid, shifts: shifts_header + ",,weekend,A,06:00,10:00,0.9" })
+    == ["shifts.csv: the probabilities for Mirror on 2026-06 weekends add up to 0.9, not 1"]
 }

@@ -18,6 +18,7 @@ fn read_files(folder: Path) -> intake.Files {
   intake.Files {
     lakes: io.read_text("{folder}/lakes.csv"),
     holidays: read_if_present("{folder}/holidays.csv"),
+    shifts: io.read_text("{folder}/shifts.csv"),
   }
 }
 

@@ -1,0 +1,52 @@
+// The shifts that a clerk can be sent on, and each one's chance of being drawn.
+import time { TimeOfDay }
+
+const minutes_per_day = 24 * 60
+
+// Runs to 24:00, so that a shift can last the whole day.
+pub data ClockTime { minute: Int } where 0 <= minute <= minutes_per_day
+
+pub ClockTime is Shown {
+  fn text(self) -> Text { "{(@minute / 60).zero_pad(2)}:{(@minute % 60).zero_pad(2)}" }
+}
+
+pub ClockTime is FromText {
+  misfit = "must be a time on the 24-hour clock, such as 14:30"
+
+  // Also reads 6:30 and 06:30:00, as spreadsheets write them.
+  fn read(text: Str) -> ClockTime? {
+    if text is "24:00" | "24:00:00" { return ClockTime { minute: minutes_per_day } }
+    clock = try TimeOfDay.parse(if text.find(':') == 1 { "0{text}" } else { "{text}" })
+    if clock.second > 0 or clock.ms > 0 { return none }
+    ClockTime { minute: clock.hour * 60 + clock.minute }
+  }
+}
+
+pub type Chance = Decimal(6)
+pub type Probability = Chance where 0 < it <= 1
+
+// A shift that ends before it starts runs past midnight.
+pub data Shift { name: Text, start: ClockTime, end: ClockTime, probability: Probability }
+
+pub fn Shift.minutes(self) -> Int {
+  @end.minute - @start.minute + if @end.minute < @start.minute { minutes_per_day } else { 0 }
+}
+
+// A count may be made just as its shift starts or ends.
+pub fn Shift.includes(self, moment: ClockTime) -> Bool { @minutes_until(moment) <= @minutes() }
+
+// Hours that were in two shifts would be estimated twice.
+pub fn Shift.overlaps(self, other: Shift) -> Bool {
+  @minutes_until(other.start) < @minutes() or other.minutes_until(@start) < other.minutes()
+}
+
+fn Shift.minutes_until(self, moment: ClockTime) -> Int {
+  (moment.minute - @start.minute).floor_mod(minutes_per_day)
+}
+
+pub fn total_probability(shifts: [Shift]) -> Chance {
+  shifts.sum(shift => Chance(shift.probability))
+}
+
+// Leaves room for rounding, as in three shifts of 0.33.
+pub fn is_whole_day(total: Chance) -> Bool { 0.99 <= total <= 1.01 }
