@@ -5,10 +5,10 @@ import unicode
 import ./calendar { DayType, GroupKey, Season }
 import ./sheet { Refusal }
 import ./shifts { ClockTime, Probability, Shift }
-import ./survey { Lake }
+import ./survey { Group, Lake, SampledDay, WorkedShift }
 
 // The text of each file.
-pub data Files { lakes: Text, holidays: Text?, shifts: Text }
+pub data Files { lakes: Text, holidays: Text?, shifts: Text, counts: Text }
 
 // Stops at the first file with mistakes, since the later ones refer to its rows.
 pub fn read_survey(files: Files) -> List<Lake> {
@@ -30,6 +30,7 @@ pub fn read_survey(files: Files) -> List<Lake> {
     row => intake.add_shift(row),
   )
   intake.check_probabilities()
+  sheet.each_row<CountRow>("counts.csv", files.counts, [], row => intake.add_count(row))
 
   intake.lakes.values()
 }
@@ -130,4 +131,34 @@ fn Intake.check_probabilities(self) {
   }
 
   if not messages.is_empty() { fail sheet.Mistakes { messages } }
+}
+
+fn Intake.group_on(self, lake_name: Str, date: Date) -> edit Group fails Refusal {
+  edit lake = @lake_named(lake_name)
+  if not (lake.season.first_day <= date <= lake.season.last_day) {
+    fail Refusal { reason: "{date} is outside the season at {lake.name}" }
+  }
+
+  lake.groups.get(lake.season.group_of(date)) else panic("every day of the season has a group")
+}
+
+data CountRow { lake: Name, date: Date, shift: Name, time: ClockTime, anglers: u32 }
+CountRow is csv.Csv
+
+fn Intake.add_count(edit self, row: CountRow) {
+  edit group = @group_on(row.lake, row.date)
+  shift_key = unicode.name_key(row.shift)
+  shift = group.shifts.get(shift_key)
+    else fail Refusal { reason: "shifts.csv has no shift {row.shift} for {row.lake} on {row.date}" }
+  if not shift.includes(row.time) {
+    fail Refusal { reason: "{row.time} is outside {shift.name}, {shift.start} to {shift.end}" }
+  }
+
+  edit day = group.sampled_days.get_or_insert(row.date, SampledDay {})
+  edit worked = day.shifts.get_or_insert(shift_key, WorkedShift { shift })
+  if worked.counts.has(row.time) {
+    fail Refusal { reason: "that shift already has a count at {row.time}" }
+  }
+
+  worked.counts[row.time] = row.anglers
 }

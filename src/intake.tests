@@ -2,6 +2,7 @@ const valid = Files {
   lakes: "lake,first_day,last_day\nMirror,2026-06-01,2026-06-30\n",
   holidays: none,
   shifts: "shift,start,end,probability\nAM,06:00,14:00,0.4\nPM,14:00,22:00,0.6\n",
+  counts: counts_header,
 }
 
 fn mistakes(files: Files) -> List<Text> {
@@ -82,4 +83,38 @@ test "a day's probabilities add up to 1, give or take rounding" {
   expect mistakes(Files { ..valid, shifts: shifts_header + thirds }).is_empty()
   expect mistakes(Files { ..valid, shifts: shifts_header + ",,weekend,A,06:00,10:00,0.9" })
     == ["shifts.csv: the probabilities for Mirror on 2026-06 weekends add up to 0.9, not 1"]
+}
+
+const counts_header = "lake,date,shift,time,anglers\n"
+
+test "counts go to their own day's group, in any order" {
+  counts = counts_header + """
+    Mirror,2026-06-19,AM,07:00,0
+    Mirror,2026-06-30,PM,14:00,4
+    Mirror,2026-06-01,AM,07:00,2
+    mirror,2026-06-30,am,14:00,3
+    """
+  groups = read_survey(Files { ..valid, counts, holidays: "date\n2026-06-19" })[0].groups.values()
+  expect groups.map(group => (group.sampled_days.size, group.worked_shifts().size))
+    == [(2, 3), (1, 1)]
+}
+
+test "every mistake in counts.csv is named" {
+  counts = counts_header + """
+    Mirror,2026-06-01,AM,07:00,2
+    Mirror,2026-06-01,AM,7:00,3
+    Mirror,2026-07-01,AM,07:00,2
+    Mirror,2026-06-01,Night,07:00,2
+    Mirror,2026-06-01,PM,02:30,2
+    Mirror,2026-06-01,AM,08:00,-1
+    Mirror,2026-06-01,AM,09:00,
+    """
+  expect mistakes(Files { ..valid, counts }) == [
+    "counts.csv:3: that shift already has a count at 07:00",
+    "counts.csv:4: 2026-07-01 is outside the season at Mirror",
+    "counts.csv:5: shifts.csv has no shift Night for Mirror on 2026-06-01",
+    "counts.csv:6: 02:30 is outside PM, 14:00 to 22:00",
+    "counts.csv:7: anglers: must be from 0 to 4294967295",
+    "counts.csv:8: anglers: is empty, but must be a whole number",
+  ]
 }

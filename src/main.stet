@@ -19,6 +19,7 @@ fn read_files(folder: Path) -> intake.Files {
     lakes: io.read_text("{folder}/lakes.csv"),
     holidays: read_if_present("{folder}/holidays.csv"),
     shifts: io.read_text("{folder}/shifts.csv"),
+    counts: io.read_text("{folder}/counts.csv"),
   }
 }
 

@@ -22,7 +22,13 @@ fn heading(lake: Lake) -> Text {
 }
 
 fn samples_table(lake: Lake) -> Text {
-  table_of(["Group", "Days"], lake.groups.map((key, group) => [key.label(), "{group.dates.size}"]))
+  rows: List<List<Text>> = lake.groups.map((key, group) => [
+    key.label(),
+    "{group.dates.size}",
+    "{group.sampled_days.size}",
+    group.worked_shifts().sum(worked => worked.counts.size).with_commas(),
+  ])
+  table_of(["Group", "Days", "Sampled", "Counts"], rows)
 }
 
 // The first column holds labels, and the rest hold numbers.
