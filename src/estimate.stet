@@ -1,0 +1,52 @@
+// An estimate for one sampling group, and how its error is measured.
+
+// An error that the sample can't measure has no number, so it can't be taken for zero.
+pub type Estimate = unestimated | error_unknown(F64) | measured(Measured)
+
+pub data Measured { value: F64, variance: F64, degrees_of_freedom: Size }
+
+pub fn Estimate.value(self) -> F64? {
+  match self {
+    :unestimated => none
+    :error_unknown(value) => value
+    :measured(measured) => measured.value
+  }
+}
+
+// Estimates a total from a group's sampled days, and measures its error by how far it moves when
+// each day is left out in turn. `expand` returns none for days that are too little to go on, and
+// is never given an empty list.
+//
+// There's no finite population correction. Even if every day is sampled, only parts of each are
+// seen, and the uncorrected spread between days takes in that error too.
+pub fn jackknife<Day: Copy>(days: [Day], expand: fn([Day]) -> F64?) -> Estimate {
+  claim if days.is_empty() { result is :unestimated }
+  claim if days.size == 1 { result is not :measured(_) }
+
+  if days.is_empty() { return :unestimated }
+  value = expand(days) else return :unestimated
+  if days.size == 1 { return :error_unknown(value) }
+
+  var replicates = List<F64>()
+  for left_out in 0..days.size {
+    replicate = expand(days[..left_out] + days[left_out + 1..]) else return :error_unknown(value)
+    replicates.push(replicate)
+  }
+
+  variance = sum_of_squares(replicates) * F64(days.size - 1) / F64(days.size)
+  :measured(Measured { value, variance, degrees_of_freedom: days.size - 1 })
+}
+
+// Adds up the squared distances from the mean. Subtracting the first value makes that exactly zero
+// when all are the same.
+fn sum_of_squares(values: [F64]) -> F64 {
+  offsets = values.map(value => value - values[0])
+  center = mean(offsets)
+  offsets.sum(offset => (offset - center).powi(2))
+}
+
+pub fn mean(values: [F64]) -> F64 {
+  require not values.is_empty()
+
+  values.sum() / F64(values.size)
+}
