@@ -1,9 +1,22 @@
 // Lays out each lake's results for people to read.
 import unicode
+import ./caveats
+import ./results { Quantity }
 import ./survey { Lake }
+import ./total { Total }
 
-pub fn summary(lakes: [Lake]) -> Text {
-  lakes.map(lake => [heading(lake), samples_table(lake)].join("\n")).join("\n")
+pub fn summary(lakes: [Lake]) -> Text { lakes.flat_map(lake => sections(lake)).join("\n") }
+
+fn sections(lake: Lake) -> List<Text> {
+  figures = results.figures(lake)
+  var blocks: List<Text> = [
+    heading(lake),
+    totals_table("Season", figures.map(figure => total_row(figure.quantity, figure.season))),
+    samples_table(lake),
+  ]
+  notes = caveats.for_lake(lake)
+  if not notes.is_empty() { blocks.push(notes.map(note => "* {note}\n").join("")) }
+  blocks
 }
 
 fn heading(lake: Lake) -> Text {
@@ -20,6 +33,44 @@ fn heading(lake: Lake) -> Text {
   "{lake.name}: {season.first_day} to {season.last_day}, {days.with_noun("day", "days")}\n"
     + "Holidays counted as weekend days: {holiday_list}\n"
 }
+
+fn totals_table(title: Str, rows: [List<Text>]) -> Text {
+  table_of([title, "Estimate", "Std. error", "95% margin", "Days covered"], rows)
+}
+
+fn total_row(quantity: Quantity, sum: Total) -> List<Text> {
+  value = sum.value else return [label(quantity), "unestimated", "-", "-", coverage(sum)]
+  match sum.error {
+    :unknown => [label(quantity), number(value), "unknown", "unknown", coverage(sum)]
+    :at_least(bound) => [
+      label(quantity),
+      number(value),
+      "at least {number(bound)}",
+      "unknown",
+      coverage(sum),
+    ]
+    :measured(error, margin) => [
+      label(quantity),
+      number(value),
+      number(error),
+      "±{number(margin)}",
+      coverage(sum),
+    ]
+  }
+}
+
+fn label(quantity: Quantity) -> Text {
+  match quantity {
+    :hours => "Hours fished"
+  }
+}
+
+fn coverage(sum: Total) -> Text {
+  if sum.days_covered == sum.days { return "all {sum.days}" }
+  if sum.days_covered == 0 { "none of {sum.days}" } else { "only {sum.days_covered} of {sum.days}" }
+}
+
+fn number(value: F64) -> Text { value.to_fixed(1).with_commas() }
 
 fn samples_table(lake: Lake) -> Text {
   rows: List<List<Text>> = lake.groups.map((key, group) => [
