@@ -5,10 +5,19 @@ import unicode
 import ./calendar { DayType, GroupKey, Season }
 import ./sheet { Refusal }
 import ./shifts { ClockTime, Probability, Shift }
-import ./survey { Group, Lake, SampledDay, WorkedShift }
+import ./survey {
+  Catch, Group, Interview, Lake, PartySize, SampledDay, Trip, TripHours, WorkedShift,
+}
 
 // The text of each file.
-pub data Files { lakes: Text, holidays: Text?, shifts: Text, counts: Text }
+pub data Files {
+  lakes: Text,
+  holidays: Text?,
+  shifts: Text,
+  counts: Text,
+  interviews: Text,
+  catches: Text,
+}
 
 // Stops at the first file with mistakes, since the later ones refer to its rows.
 pub fn read_survey(files: Files) -> List<Lake> {
@@ -31,12 +40,24 @@ pub fn read_survey(files: Files) -> List<Lake> {
   )
   intake.check_probabilities()
   sheet.each_row<CountRow>("counts.csv", files.counts, [], row => intake.add_count(row))
+  sheet.each_row<InterviewRow>(
+    "interviews.csv",
+    files.interviews,
+    [],
+    row => intake.add_interview(row),
+  )
+  sheet.each_row<CatchRow>("catches.csv", files.catches, [], row => intake.add_catch(row))
 
   intake.lakes.values()
 }
 
-// Lakes are kept under the `unicode.name_key` of their names.
-type Intake { holidays: Set<Date>, lakes: Map<Text, Lake> = Map() }
+// Lakes and species are kept under the `unicode.name_key` of their names. A species is reported as
+// it was first spelled.
+type Intake {
+  holidays: Set<Date>,
+  lakes: Map<Text, Lake> = Map(),
+  species: Map<Text, Text> = Map(),
+}
 
 type Name = Text where is_name(it), "must be one line of text, and not blank"
 
@@ -161,4 +182,56 @@ fn Intake.add_count(edit self, row: CountRow) {
   }
 
   worked.counts[row.time] = row.anglers
+}
+
+// Catches have a file of their own, so an interview is complete without any.
+data InterviewRow {
+  lake: Name,
+  date: Date,
+  shift: Name,
+  interview: Name,
+  anglers: u32,
+  hours: F64,
+  trip: Trip,
+}
+
+InterviewRow is csv.Csv
+
+fn Intake.add_interview(edit self, row: InterviewRow) {
+  anglers = PartySize.of(row.anglers) else fail Refusal { reason: "anglers: must be at least 1" }
+  rounded_hours = survey.Hours.from_float(row.hours, :half_even)
+    else fail Refusal { reason: "hours: is out of range" }
+  hours = TripHours.of(rounded_hours) else fail Refusal { reason: "hours: must be at least 0.0001" }
+
+  edit day = @group_on(row.lake, row.date).sampled_days.get(row.date)
+    else fail Refusal { reason: "counts.csv has no count for {row.lake} on {row.date}" }
+  id = unicode.name_key(row.interview)
+  if day.interview(id) is not none {
+    fail Refusal { reason: "{row.lake} already has an interview {row.interview} on {row.date}" }
+  }
+
+  edit worked = day.shifts.get(unicode.name_key(row.shift)) else fail Refusal {
+    reason: "counts.csv has no count for {row.lake} in {row.shift} on {row.date}",
+  }
+
+  worked.interviews[id] = Interview { anglers, hours, trip: row.trip }
+}
+
+data CatchRow { lake: Name, date: Date, interview: Name, species: Name, kept: u32, released: u32 }
+CatchRow is csv.Csv
+
+fn Intake.add_catch(edit self, row: CatchRow) {
+  species = copy @species.get_or_insert(unicode.name_key(row.species), row.species)
+  edit day = @group_on(row.lake, row.date).sampled_days.get(row.date) else fail row.no_interview()
+  edit interview = day.interview(unicode.name_key(row.interview)) else fail row.no_interview()
+  if interview.catches.any(fish => fish.species == species) {
+    fail Refusal { reason: "that interview already has a row for {species}" }
+  }
+
+  interview.catches.push(Catch { species, kept: row.kept, released: row.released })
+  _ = @lake_named(row.lake).species.add(species)
+}
+
+fn CatchRow.no_interview(self) -> Refusal {
+  Refusal { reason: "interviews.csv has no interview {@interview} for {@lake} on {@date}" }
 }

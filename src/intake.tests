@@ -3,6 +3,8 @@ const valid = Files {
   holidays: none,
   shifts: "shift,start,end,probability\nAM,06:00,14:00,0.4\nPM,14:00,22:00,0.6\n",
   counts: counts_header,
+  interviews: interviews_header,
+  catches: catches_header,
 }
 
 fn mistakes(files: Files) -> List<Text> {
@@ -116,5 +118,68 @@ test "every mistake in counts.csv is named" {
     "counts.csv:6: 02:30 is outside PM, 14:00 to 22:00",
     "counts.csv:7: anglers: must be from 0 to 4294967295",
     "counts.csv:8: anglers: is empty, but must be a whole number",
+  ]
+}
+
+const interviews_header = "lake,date,shift,interview,anglers,hours,trip\n"
+const catches_header = "lake,date,interview,species,kept,released\n"
+
+const interviewed = Files {
+  ..valid,
+  counts: counts_header + """
+    Mirror,2026-06-01,AM,07:00,2
+    Mirror,2026-06-01,PM,15:00,2
+    Mirror,2026-06-02,AM,07:00,2
+    """,
+  interviews: interviews_header + """
+    Mirror,2026-06-01,AM,1,2,1.333333333,finished
+    Mirror,2026-06-01,PM,2,1,0.1,unfinished
+    Mirror,2026-06-02,AM,1,1,3,finished
+
+    """,
+}
+
+test "a catch joins its own day's interview, and a species has one spelling" {
+  catches = catches_header + "Mirror,2026-06-02,1,Pike,0,1\nMirror,2026-06-01,2,PIKE,2,0\n"
+  lake = read_survey(Files { ..interviewed, catches })[0]
+  weekdays = lake.groups.values()[0]
+  expect lake.species.keys() == ["Pike"]
+  expect weekdays.interviews().map(interview => interview.catches.map(fish => fish.kept))
+    == [[], [2], [0]]
+  expect weekdays.interviews().map(interview => interview.has_no_catch()) == [true, false, false]
+}
+
+test "every mistake in interviews.csv is named" {
+  interviews = interviewed.interviews + """
+    Mirror,2026-06-01,PM,1,1,1,finished
+    Mirror,2026-06-03,AM,3,1,1,finished
+    Mirror,2026-06-02,PM,3,1,1,finished
+    Mirror,2026-06-01,AM,3,0,1,finished
+    Mirror,2026-06-01,AM,3,1,0,finished
+    Mirror,2026-06-01,AM,3,1,1e300,finished
+    Mirror,2026-06-01,AM,3,1,1,yes
+    """
+  expect mistakes(Files { ..interviewed, interviews }) == [
+    "interviews.csv:5: Mirror already has an interview 1 on 2026-06-01",
+    "interviews.csv:6: counts.csv has no count for Mirror on 2026-06-03",
+    "interviews.csv:7: counts.csv has no count for Mirror in PM on 2026-06-02",
+    "interviews.csv:8: anglers: must be at least 1",
+    "interviews.csv:9: hours: must be at least 0.0001",
+    "interviews.csv:10: hours: is out of range",
+    "interviews.csv:11: trip: must be one of the allowed values (finished, unfinished)",
+  ]
+}
+
+test "every mistake in catches.csv is named" {
+  catches = catches_header + """
+    Mirror,2026-06-01,1,Pike,1,0
+    Mirror,2026-06-01,1,pike,1,0
+    Mirror,2026-06-02,2,Pike,1,0
+    Mirror,2026-06-03,1,Pike,1,0
+    """
+  expect mistakes(Files { ..interviewed, catches }) == [
+    "catches.csv:3: that interview already has a row for Pike",
+    "catches.csv:4: interviews.csv has no interview 2 for Mirror on 2026-06-02",
+    "catches.csv:5: interviews.csv has no interview 1 for Mirror on 2026-06-03",
   ]
 }

@@ -20,6 +20,8 @@ fn read_files(folder: Path) -> intake.Files {
     holidays: read_if_present("{folder}/holidays.csv"),
     shifts: io.read_text("{folder}/shifts.csv"),
     counts: io.read_text("{folder}/counts.csv"),
+    interviews: io.read_text("{folder}/interviews.csv"),
+    catches: io.read_text("{folder}/catches.csv"),
   }
 }
 

@@ -2,7 +2,7 @@
 import unicode
 import ./caveats
 import ./results { Quantity }
-import ./survey { Lake }
+import ./survey { Group, Lake }
 import ./total { Total }
 
 pub fn summary(lakes: [Lake]) -> Text { lakes.flat_map(lake => sections(lake)).join("\n") }
@@ -73,13 +73,23 @@ fn coverage(sum: Total) -> Text {
 fn number(value: F64) -> Text { value.to_fixed(1).with_commas() }
 
 fn samples_table(lake: Lake) -> Text {
-  rows: List<List<Text>> = lake.groups.map((key, group) => [
-    key.label(),
+  table_of(
+    ["Group", "Days", "Sampled", "Counts", "Interviews", "No catch", "Interview hours"],
+    lake.groups.map((key, group) => samples_row(key.label(), group)),
+  )
+}
+
+fn samples_row(group_label: Str, group: Group) -> List<Text> {
+  interviews = group.interviews()
+  [
+    group_label,
     "{group.dates.size}",
     "{group.sampled_days.size}",
     group.worked_shifts().sum(worked => worked.counts.size).with_commas(),
-  ])
-  table_of(["Group", "Days", "Sampled", "Counts"], rows)
+    interviews.size.with_commas(),
+    interviews.count(interview => interview.has_no_catch()).with_commas(),
+    number(interviews.sum(interview => interview.angler_hours())),
+  ]
 }
 
 // The first column holds labels, and the rest hold numbers.
