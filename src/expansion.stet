@@ -1,6 +1,7 @@
 // Expands a group's samples: from counts to a shift, from shifts to a day, and from days to the
 // whole group.
 import ./estimate { Estimate, jackknife, mean }
+import ./rates { Tally, Target }
 import ./shifts
 import ./survey { Group, SampledDay, WorkedShift }
 
@@ -15,6 +16,47 @@ pub fn hours_fished(group: Group) -> Estimate {
   })
 
   jackknife(days, kept => F64(group.dates.size) * mean(kept))
+}
+
+pub fn fish_caught(group: Group, target: Target) -> Estimate {
+  claim if group.sampled_days.is_empty() { result is :unestimated }
+  claim if group.sampled_days.size == 1 { result is not :measured(_) }
+
+  days = group.sampled_days.map((_, day) => day_catch(group, day, target))
+  jackknife(days, kept => F64(group.dates.size) * try mean_daily_catch(kept))
+}
+
+// A sampled day, expanded to all of its shifts. Its catch is `fish`, plus `borrowing_hours` of
+// fishing at the group's rate. That's kept apart so that the rate is worked out afresh when a day
+// is left out, and its error becomes part of the estimate's.
+data DayCatch { fish: F64 = 0.0, borrowing_hours: F64 = 0.0, interviews: Tally = Tally {} }
+
+// A shift with fewer hours of interviews than this makes up the rest at its group's rate. Otherwise
+// one lucky angler who had just arrived could set the rate for everyone.
+const hours_for_own_rate = 1.0
+
+fn day_catch(group: Group, day: SampledDay, target: Target) -> DayCatch {
+  factor = day_factor(group, day)
+  var sum = DayCatch {}
+  for _, worked in day.shifts {
+    fished = factor * shift_hours(worked)
+    interviews = rates.tally(worked.interviews.values(), target)
+    basis = max(interviews.hours(), hours_for_own_rate)
+    sum.fish += fished * interviews.fish / basis
+    sum.borrowing_hours += fished * (basis - interviews.hours()) / basis
+    sum.interviews = rates.pooled([sum.interviews, interviews])
+  }
+
+  sum
+}
+
+// Returns none if anglers were counted and nobody was interviewed.
+fn mean_daily_catch(days: [DayCatch]) -> F64? {
+  fish = mean(days.map(day => day.fish))
+  borrowing_hours = mean(days.map(day => day.borrowing_hours))
+  if borrowing_hours == 0.0 { return fish }
+
+  fish + borrowing_hours * try rates.pooled(days.map(day => day.interviews)).rate()
 }
 
 fn shift_hours(worked: WorkedShift) -> F64 {
