@@ -35,6 +35,11 @@ data DayCatch { fish: F64 = 0.0, borrowing_hours: F64 = 0.0, interviews: Tally =
 // one lucky angler who had just arrived could set the rate for everyone.
 const hours_for_own_rate = 1.0
 
+pub fn borrows_rate(worked: WorkedShift) -> Bool {
+  interviews = rates.tally(worked.interviews.values(), Target { fate: :kept, species: none })
+  shift_hours(worked) > 0.0 and interviews.hours() < hours_for_own_rate
+}
+
 fn day_catch(group: Group, day: SampledDay, target: Target) -> DayCatch {
   factor = day_factor(group, day)
   var sum = DayCatch {}
@@ -59,7 +64,7 @@ fn mean_daily_catch(days: [DayCatch]) -> F64? {
   fish + borrowing_hours * try rates.pooled(days.map(day => day.interviews)).rate()
 }
 
-fn shift_hours(worked: WorkedShift) -> F64 {
+pub fn shift_hours(worked: WorkedShift) -> F64 {
   mean(worked.counts.map((_, anglers) => F64(anglers))) * F64(worked.shift.minutes()) / 60.0
 }
 

@@ -62,6 +62,10 @@ fn total_row(quantity: Quantity, sum: Total) -> List<Text> {
 fn label(quantity: Quantity) -> Text {
   match quantity {
     :hours => "Hours fished"
+    :fish(target) => match target.fate {
+      :kept => "Kept: {target.species else "all species"}"
+      :released => "Released: {target.species else "all species"}"
+    }
   }
 }
 
