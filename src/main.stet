@@ -1,18 +1,23 @@
-// creel FOLDER
+// creel FOLDER [--format summary|groups|csv]
 //
 // Reads a survey's CSV files from the folder, and prints each lake's estimates.
 import cli
 import io
 import system
+import ./export
 import ./intake
 import ./report
 
 // Estimates each lake's hours fished and catch for a season, from angler counts and interviews.
 data Options {
-  folder: cli.File,  // holds the survey's CSV files
+  // holds lakes.csv, shifts.csv, counts.csv, interviews.csv, catches.csv and any holidays.csv
+  folder: cli.File,
+  format: Format = :summary,  // season totals, those and each group's, or all of that as CSV
 }
 
-Options is cli.Cli { folder as "FOLDER" }
+type Format = summary | groups | csv
+
+Options is cli.Cli { folder as "FOLDER", format as "--format" }
 
 fn read_files(folder: Path) -> intake.Files {
   intake.Files {
@@ -37,7 +42,12 @@ fn main() -> u8 {
     return 1
   }
 
-  output = report.summary(lakes)
+  output = match options.format {
+    :summary => report.text(lakes, shows_groups: false)
+    :groups => report.text(lakes, shows_groups: true)
+    :csv => export.to_csv(lakes)
+  }
+
   io.with_stdout(print => print(output)) catch e {
     return io.report(3, "creel: output was lost: {e}")
   }

@@ -18,6 +18,16 @@ test "the sample's summary" with scenarios {
   })
 }
 
+test "the other formats add each group's figures" with scenarios {
+  with_sample(() => {
+    groups = run_command("survey --format groups").stdout
+    expect groups.count("Hours fished") == 10
+    expect sample_summary.lines().all(line => groups.lines().has(line))
+    expect run_command("survey --format csv").stdout
+      .contains("Otter Pond,group,2026-05,weekday,hours,,unestimated,,,,,9,0\n")
+  })
+}
+
 test "mistakes in the data exit with 1, and print no estimates" with scenarios {
   with_sample(() => {
     write_file("survey/lakes.csv", "lake,first_day\n")

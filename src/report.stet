@@ -1,22 +1,45 @@
 // Lays out each lake's results for people to read.
 import unicode
 import ./caveats
-import ./results { Quantity }
+import ./results { Figure, Quantity }
 import ./survey { Group, Lake }
 import ./total { Total }
 
-pub fn summary(lakes: [Lake]) -> Text { lakes.flat_map(lake => sections(lake)).join("\n") }
+const zero_error_note =
+  "An error of 0.0 only means that the sampled days agreed, as when no such fish was seen."
 
-fn sections(lake: Lake) -> List<Text> {
+pub fn text(lakes: [Lake], shows_groups: Bool) -> Text {
+  lakes.flat_map(lake => sections(lake, shows_groups)).join("\n")
+}
+
+fn sections(lake: Lake, shows_groups: Bool) -> List<Text> {
   figures = results.figures(lake)
   var blocks: List<Text> = [
     heading(lake),
     totals_table("Season", figures.map(figure => total_row(figure.quantity, figure.season))),
-    samples_table(lake),
   ]
-  notes = caveats.for_lake(lake)
+  if shows_groups {
+    for position, key in lake.groups.keys() {
+      rows = figures.map(figure => total_row(figure.quantity, figure.by_group[position]))
+      blocks.push(totals_table(key.label(), rows))
+    }
+  }
+
+  blocks.push(samples_table(lake))
+
+  var notes = caveats.for_lake(lake)
+  if figures.any(figure => shows_zero_error(figure, shows_groups)) { notes.push(zero_error_note) }
   if not notes.is_empty() { blocks.push(notes.map(note => "* {note}\n").join("")) }
   blocks
+}
+
+fn shows_zero_error(figure: Figure, shows_groups: Bool) -> Bool {
+  has_zero_error(figure.season)
+    or (shows_groups and figure.by_group.any(sum => has_zero_error(sum)))
+}
+
+fn has_zero_error(sum: Total) -> Bool {
+  sum.error is :measured(error, _) and number(error) == "0.0"
 }
 
 fn heading(lake: Lake) -> Text {

@@ -1,0 +1,63 @@
+// Writes every figure as CSV, for a spreadsheet. What isn't known is left blank, never 0.
+import csv
+import ./calendar { GroupKey }
+import ./results { Quantity }
+import ./survey { Lake }
+import ./total { Total }
+
+const header: List<Text> = [
+  "lake", "level", "month", "day_type", "measure", "species", "status", "estimate",
+  "standard_error", "margin_95", "standard_error_at_least", "days", "days_covered",
+]
+
+pub fn to_csv(lakes: [Lake]) -> Text {
+  var writer = csv.Writer.for_people(',', line_ending: :lf)
+  writer.write_row(header)
+  for lake in lakes {
+    figures = results.figures(lake)
+    for figure in figures {
+      writer.write_row(row(lake, none, figure.quantity, figure.season))
+    }
+
+    for position, key in lake.groups.keys() {
+      for figure in figures {
+        writer.write_row(row(lake, key, figure.quantity, figure.by_group[position]))
+      }
+    }
+  }
+
+  writer.take_text()
+}
+
+fn row(lake: Lake, group: GroupKey?, quantity: Quantity, sum: Total) -> List<Text> {
+  place: List<Text> = if group is some(key) {
+    [lake.name, "group", "{key.month}", key.day_type.name]
+  } else {
+    [lake.name, "season", "", ""]
+  }
+
+  measure: List<Text> = match quantity {
+    :hours => ["hours", ""]
+    :fish(target) => [target.fate.name, target.species else ""]
+  }
+
+  place + measure + total_cells(sum)
+}
+
+fn total_cells(sum: Total) -> List<Text> {
+  days: List<Text> = ["{sum.days}", "{sum.days_covered}"]
+  var cells: List<Text> = ["unestimated", ""]
+  if sum.value is some(value) {
+    cells = [if sum.days_covered == sum.days { "complete" } else { "partial" }, number(value)]
+  }
+
+  errors: List<Text> = match sum.error {
+    :unknown => ["", "", ""]
+    :at_least(bound) => ["", "", number(bound)]
+    :measured(error, margin) => [number(error), number(margin), ""]
+  }
+
+  cells + errors + days
+}
+
+fn number(value: F64) -> Text { value.to_fixed(2) }
