@@ -1,3 +1,5 @@
+import ./export
+
 const valid = Files {
   lakes: "lake,first_day,last_day\nMirror,2026-06-01,2026-06-30\n",
   holidays: none,
@@ -182,4 +184,36 @@ test "every mistake in catches.csv is named" {
     "catches.csv:4: interviews.csv has no interview 2 for Mirror on 2026-06-02",
     "catches.csv:5: interviews.csv has no interview 1 for Mirror on 2026-06-03",
   ]
+}
+
+type Sheet = lakes | shifts | counts | interviews | catches
+
+fn Files.sheet(self, name: Sheet) -> edit Text {
+  match name {
+    :lakes => @lakes
+    :shifts => @shifts
+    :counts => @counts
+    :interviews => @interviews
+    :catches => @catches
+  }
+}
+
+test "a damaged file is refused with a reason, or gives a report" (
+  name: Sheet,
+  position: u16,
+  new_byte: u8?,
+) {
+  var files = Files { ..interviewed, catches: catches_header + "Mirror,2026-06-01,1,Pike,1,0\n" }
+  var bytes = copy files.sheet(name).bytes
+  index = Int(position) % bytes.size
+  if new_byte is some(byte) { bytes[index] = byte } else { bytes.truncate(index) }
+  edit damaged = files.sheet(name)
+  damaged = bytes.utf8_lossy()
+
+  lakes = read_survey(files) catch e {
+    expect not e.messages.is_empty()
+    return
+  }
+
+  expect not export.to_csv(lakes).contains("NaN")
 }
