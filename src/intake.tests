@@ -205,7 +205,9 @@ test "a damaged file is refused with a reason, or gives a report" (
 ) {
   var files = Files { ..interviewed, catches: catches_header + "Mirror,2026-06-01,1,Pike,1,0\n" }
   var bytes = copy files.sheet(name).bytes
-  index = Int(position) % bytes.size
+
+  // Positions tend to be small, so counting from the end gets past the header more often.
+  index = bytes.size - 1 - Int(position) % bytes.size
   if new_byte is some(byte) { bytes[index] = byte } else { bytes.truncate(index) }
   edit damaged = files.sheet(name)
   damaged = bytes.utf8_lossy()
