@@ -33,6 +33,111 @@ test "over the draw of the shift, the estimate averages to the truth" (morning: 
 
 const all_kept = Target { fate: :kept, species: none }
 
+// Hours fished and fish kept on an average weekday.
+fn daily_totals(shifts: [Str], counts: [Str], interviews: [Str], catches: [Str]) -> (F64, F64) {
+  group = june_lake(counts, interviews, catches, shifts).groups.values()[0]
+  hours = hours_fished(group).value() else panic("it's sampled")
+  fish = fish_caught(group, all_kept).value() else panic("there are interviews")
+  (hours / 22.0, fish / 22.0)
+}
+
+test "a shift lasts to the minute, and may run past midnight" {
+  (start, end, length) = each(
+    ("06:00", "13:30", 7.5),
+    ("06:45", "13:00", 6.25),
+    ("06:00", "06:01", 1.0 / 60.0),
+    ("22:00", "04:00", 6.0),
+    ("23:50", "00:20", 0.5),
+    ("18:00", "00:00", 6.0),
+    ("18:00", "24:00", 6.0),
+    ("24:00", "05:00", 5.0),
+    ("00:00", "24:00", 24.0),
+  )
+  (hours, fish) = daily_totals(
+    ["Only,{start},{end},1"],
+    ["01,Only,{start},3"],
+    ["01,Only,a,1,2,finished"],
+    ["01,a,Pike,1,0"],
+  )
+  expect hours.is_near(3.0 * length, 1e-9)
+  expect fish.is_near(1.5 * length, 1e-9)
+}
+
+// A day's shifts, with the anglers who fish all through each and the fish that each keeps an hour.
+table Period | times: Str    | length: F64 | anglers: Int | rate: Int {
+  dawn       | "04:30,09:00" | 4.5         | 7            | 3
+  noon       | "09:00,15:15" | 6.25        | 2            | 0
+  dusk       | "15:15,21:00" | 5.75        | 11           | 1
+  night      | "21:00,02:00" | 5.0         | 5            | 2
+}
+
+// Estimates a day that has one shift for each probability, from those that were worked.
+fn day_from(worked: [Period], probabilities: [F64]) -> (F64, F64) {
+  shifts = Period.all[..probabilities.size].map(
+    period => "{period.name},{period.times},{probabilities[Int(period)]}"
+  )
+  counts = worked.map(period => "01,{period.name},{period.times[..5]},{period.anglers}")
+  interviews = worked.map(period => "01,{period.name},{period.name},1,1,finished")
+  catches = worked.map(period => "01,{period.name},Pike,{period.rate},0")
+  daily_totals(
+    shifts.map(row => row[..]),
+    counts.map(row => row[..]),
+    interviews.map(row => row[..]),
+    catches.map(row => row[..]),
+  )
+}
+
+test "two shifts out of three stand for the whole day" {
+  (hours, fish) = day_from([:dawn, :dusk], [0.2, 0.5, 0.3])
+  expect hours.is_near((31.5 + 63.25) * 2.0, 1e-9)
+  expect fish.is_near((94.5 + 63.25) * 2.0, 1e-9)
+}
+
+test "probabilities that were rounded are scaled to add up to 1" {
+  third = each(0.33, 0.333333, 0.336)
+  expect day_from([:dawn], [third, third, third]).0.is_near(3.0 * 31.5, 1e-9)
+  expect day_from([:dawn], [third, third, third]).1.is_near(3.0 * 94.5, 1e-9)
+  expect day_from([:dawn, :noon, :dusk], [third, third, third]).0.is_near(107.25, 1e-9)
+}
+
+// Lists every way to choose `count` of the periods.
+fn choices(periods: [Period], count: Int) -> List<List<Period>> {
+  if count == 0 { return [[]] }
+  first = periods.first() else return []
+  choices(periods[1..], count - 1).map(rest => rest + [first]) + choices(periods[1..], count)
+}
+
+const schedules: List<List<F64>> = [
+  [0.2, 0.5, 0.3],
+  [0.33, 0.33, 0.33],
+  [0.01, 0.1, 0.9],
+  [0.1, 0.2, 0.3, 0.4],
+]
+
+// The first shift is drawn by its probability and the rest with equal chances, as in README.md.
+test "over every draw of some of a day's shifts, the estimates average to the truth" {
+  probabilities = schedules[each(0..schedules.size)]
+  periods = Period.all[..probabilities.size]
+  for others in 0..periods.size {
+    var hours = 0.0, fish = 0.0
+    for first in periods {
+      draws = choices(periods.filter(period => period != first), others)
+      chance = probabilities[Int(first)] / probabilities.sum() / F64(draws.size)
+      for rest in draws {
+        found = day_from(rest + [first], probabilities)
+        hours += chance * found.0
+        fish += chance * found.1
+      }
+    }
+
+    expect hours.is_near(periods.sum(period => period.length * F64(period.anglers)), 1e-9)
+    expect fish.is_near(
+      periods.sum(period => period.length * F64(period.anglers * period.rate)),
+      1e-9,
+    )
+  }
+}
+
 // These days come to 96, 32 and 64 hours.
 const three_days: [Str] = ["01,AM,07:00,3", "02,PM,15:00,3", "03,AM,07:00,2"]
 

@@ -2,12 +2,19 @@
 import ./intake
 import ./survey { Lake }
 
-// June 2026 has 22 weekdays and 8 weekend days. Both shifts last 8 hours.
-pub fn june_lake(counts: [Str], interviews: [Str] = [], catches: [Str] = []) -> Lake {
+const eight_hour_shifts: [Str] = ["AM,06:00,14:00,0.25", "PM,14:00,22:00,0.75"]
+
+// June 2026 has 22 weekdays and 8 weekend days.
+pub fn june_lake(
+  counts: [Str],
+  interviews: [Str] = [],
+  catches: [Str] = [],
+  shifts: [Str] = eight_hour_shifts,
+) -> Lake {
   files = intake.Files {
     lakes: "lake,first_day,last_day\nMirror,2026-06-01,2026-06-30\n",
     holidays: none,
-    shifts: "shift,start,end,probability\nAM,06:00,14:00,0.25\nPM,14:00,22:00,0.75\n",
+    shifts: "shift,start,end,probability\n" + shifts.join("\n"),
     counts: in_june("lake,date,shift,time,anglers", counts),
     interviews: in_june("lake,date,shift,interview,anglers,hours,trip", interviews),
     catches: in_june("lake,date,interview,species,kept,released", catches),
