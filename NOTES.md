@@ -18,7 +18,7 @@
 - Names of lakes, shifts, interviews and species match whatever their case. A species is reported as it was first spelled, and only at lakes where catches.csv names it.
 - A lake has one season, and the holidays apply to every lake.
 - A day's shifts can't overlap, and hours that are in no shift aren't estimated. Every row of shifts.csv that matches a group applies to it, and none overrides another.
-- A shift that ends before it starts runs past midnight. Its counts and interviews have the date on which it started.
+- A shift that ends before it starts runs past midnight. Its counts and interviews have the date on which it started. Counts at 24:00 and 00:00 are the same count, unless the shift lasts all day.
 - A day's probabilities may add up to anything from 0.99 to 1.01, and are scaled to 1. They're rounded to six places, and hours to four.
 - These rows are refused: a count outside its season or its shift, an interview in a shift with no count, a catch with no interview, an interview with no anglers or no hours, and a second row for the same lake, shift, count, interview or catch.
 - Mistakes are listed for one file at a time, and a row that isn't valid CSV ends that list.

@@ -177,11 +177,12 @@ fn Intake.add_count(edit self, row: CountRow) {
 
   edit day = group.sampled_days.get_or_insert(row.date, SampledDay {})
   edit worked = day.shifts.get_or_insert(shift_key, WorkedShift { shift })
-  if worked.counts.has(row.time) {
+  minute = shift.minutes_into(row.time)
+  if worked.counts.has(minute) {
     fail Refusal { reason: "that shift already has a count at {row.time}" }
   }
 
-  worked.counts[row.time] = row.anglers
+  worked.counts[minute] = row.anglers
 }
 
 // Catches have a file of their own, so an interview is complete without any.

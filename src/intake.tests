@@ -123,6 +123,17 @@ test "every mistake in counts.csv is named" {
   ]
 }
 
+test "a count at midnight can't be entered twice, as 24:00 and as 00:00" {
+  counts = counts_header + "Mirror,2026-06-01,Long,24:00,2\nMirror,2026-06-01,Long,00:00,2\n"
+  times = each("22:00,04:00", "18:00,24:00", "18:00,00:00", "00:00,06:00", "24:00,06:00")
+  expect mistakes(Files { ..valid, shifts: shifts_header + ",,,Long,{times},1", counts })
+    == ["counts.csv:3: that shift already has a count at 00:00"]
+
+  // In a shift that lasts all day, they're its start and its end.
+  expect mistakes(Files { ..valid, shifts: shifts_header + ",,,Long,00:00,24:00,1", counts })
+    .is_empty()
+}
+
 const interviews_header = "lake,date,shift,interview,anglers,hours,trip\n"
 const catches_header = "lake,date,interview,species,kept,released\n"
 

@@ -35,6 +35,12 @@ pub fn Shift.minutes(self) -> Int {
 // A count may be made just as its shift starts or ends.
 pub fn Shift.includes(self, moment: ClockTime) -> Bool { @minutes_until(moment) <= @minutes() }
 
+// Midnight may be written as 24:00 or as 00:00. Those are one moment, except in a shift that lasts
+// all day.
+pub fn Shift.minutes_into(self, moment: ClockTime) -> Int {
+  if moment == @end { @minutes() } else { @minutes_until(moment) }
+}
+
 // Hours that were in two shifts would be estimated twice.
 pub fn Shift.overlaps(self, other: Shift) -> Bool {
   @minutes_until(other.start) < @minutes() or other.minutes_until(@start) < other.minutes()

@@ -1,7 +1,7 @@
 // What the clerks recorded, arranged by lake and sampling group.
 import time { Date }
 import ./calendar { GroupKey, Season }
-import ./shifts { ClockTime, Shift }
+import ./shifts { Shift }
 
 pub data Lake {
   name: Text,
@@ -30,7 +30,7 @@ pub fn SampledDay.interview(self, id: Str) -> edit Interview? {
 // A shift becomes part of the sample with its first count, even a count of nobody.
 pub data WorkedShift {
   shift: Shift,
-  counts: Map<ClockTime, u32> = Map(),
+  counts: Map<Int, u32> = Map(),             // by how many minutes into the shift they were made
   interviews: Map<Text, Interview> = Map(),  // by the `unicode.name_key` of their ids
 }
 
