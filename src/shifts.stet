@@ -28,7 +28,21 @@ pub type Probability = Chance where 0 < it <= 1
 // A shift that ends before it starts runs past midnight.
 pub data Shift { name: Text, start: ClockTime, end: ClockTime, probability: Probability }
 
+// Whether the shift takes in the minute that begins this long after midnight.
+spec fn covers(shift: Shift, minute: Int) -> Bool {
+  if shift.start.minute <= shift.end.minute {
+    shift.start.minute <= minute < shift.end.minute
+  } else {
+    minute >= shift.start.minute or minute < shift.end.minute
+  }
+}
+
 pub fn Shift.minutes(self) -> Int {
+  // Its length is the time from its start forward to its end, and is a whole day only if it runs
+  // from 00:00 to 24:00.
+  claim 0 <= result <= 1440 and (@start.minute + result) % 1440 == @end.minute % 1440
+  claim (result == 1440) == (@start.minute == 0 and @end.minute == 1440)
+
   @end.minute - @start.minute + if @end.minute < @start.minute { minutes_per_day } else { 0 }
 }
 
@@ -43,6 +57,15 @@ pub fn Shift.minutes_into(self, moment: ClockTime) -> Int {
 
 // Hours that were in two shifts would be estimated twice.
 pub fn Shift.overlaps(self, other: Shift) -> Bool {
+  claim if @minutes() > 0 and other.minutes() > 0 {
+    result == any minute in 0..1440 { covers(self, minute) and covers(other, minute) }
+  }
+
+  // If they share any minute, they share the first minute of one of them.
+  spec own_first = @start.minute % 1440
+  spec other_first = other.start.minute % 1440
+  prove if @minutes() > 0 { covers(self, own_first) }
+  prove if other.minutes() > 0 { covers(other, other_first) }
   @minutes_until(other.start) < @minutes() or other.minutes_until(@start) < other.minutes()
 }
 
