@@ -1,0 +1,146 @@
+// A plain model of the method in README.md, which calls none of the code.
+import math { pi }
+import ./draws { Party, Site, Stratum, Visit }
+
+// `name` is hours, kept or released. A blank `species` is all of them.
+pub data Measure { name: Text, species: Text = "" }
+
+// What a report should say of one measure, in a group or a season.
+pub data Answer {
+  days: Int,
+  days_covered: Int,
+  value: F64? = none,
+  standard_error: F64? = none,
+  degrees_of_freedom: Int = 1,
+  lower_bound: F64? = none,
+}
+
+pub fn measures(site: Site) -> List<Measure> {
+  hauls = site.strata
+    .flat_map(stratum => stratum.visits)
+    .flat_map(visit => visit.parties)
+    .flat_map(party => party.hauls)
+  var found: List<Measure> = [Measure { name: "hours" }]
+  for name in ["kept", "released"] {
+    found.push(Measure { name })
+    for species in draws.species {
+      if hauls.any(haul => haul.species == species) { found.push(Measure { name, species }) }
+    }
+  }
+
+  found
+}
+
+fn weight(party: Party) -> F64 {
+  F64(party.anglers) * if party.is_finished { party.hours } else { min(1.0, party.hours / 0.5) }
+}
+
+fn own_rate(party: Party, measure: Measure) -> F64 {
+  fish = party.hauls
+    .filter(haul => measure.species == "" or measure.species == haul.species)
+    .sum(haul => if measure.name == "kept" { haul.kept } else { haul.released })
+  F64(fish) / (F64(party.anglers) * party.hours)
+}
+
+fn rate(parties: [Party], measure: Measure) -> F64 {
+  parties.sum(party => weight(party) * own_rate(party, measure))
+    / parties.sum(party => weight(party))
+}
+
+// The total for a group, from some of its visits.
+fn total(stratum: Stratum, visits: [Visit], measure: Measure) -> F64? {
+  if visits.is_empty() { return none }
+  everyone = visits.flat_map(visit => visit.parties)
+  var sum = 0.0
+  for visit in visits {
+    worked = visits.filter(other => other.date == visit.date).sum(other => other.slot.percent)
+    chance = F64(worked) / F64(stratum.slots.sum(slot => slot.percent))
+    anglers = F64(visit.counts.sum()) / F64(visit.counts.size)
+    hours = anglers * (F64(visit.slot.minutes) / 60.0) / chance
+    if measure.name == "hours" {
+      sum += hours
+      continue
+    }
+
+    if hours == 0.0 { continue }
+    if everyone.is_empty() { return none }
+    trust = min(1.0, visit.parties.sum(party => weight(party)))
+    if trust > 0.0 { sum += hours * trust * rate(visit.parties, measure) }
+    sum += hours * (1.0 - trust) * rate(everyone, measure)
+  }
+
+  F64(stratum.days) * sum / F64(sampled_days(visits))
+}
+
+fn sampled_days(visits: [Visit]) -> Int { Set.of(visits.map(visit => visit.date)).size }
+
+fn variance(stratum: Stratum, measure: Measure) -> F64? {
+  var totals = List<F64>()
+  for date in Set.of(stratum.visits.map(visit => visit.date)) {
+    totals.push(try total(stratum, stratum.visits.filter(visit => visit.date != date), measure))
+  }
+
+  n = F64(totals.size)
+  (n - 1.0) / n * totals.sum(one => (one - totals.sum() / n).powi(2))
+}
+
+// Pass one group for its own answer, or all of a lake's for the season's.
+pub fn answer(strata: [Stratum], measure: Measure) -> Answer {
+  var found = Answer { days: strata.sum(stratum => stratum.days), days_covered: 0 }
+  var variances = 0.0, spread = 0.0, is_error_known = true
+  for stratum in strata {
+    value = total(stratum, stratum.visits, measure) else continue
+    found.value = (found.value else 0.0) + value
+    found.days_covered += stratum.days
+    if variance(stratum, measure) is some(part) {
+      variances += part
+      spread += part * part / F64(sampled_days(stratum.visits) - 1)
+    } else {
+      is_error_known = false
+    }
+  }
+
+  if found.value is not none and is_error_known {
+    found.standard_error = variances.sqrt()
+    if spread > 0.0 {
+      degrees = (variances * variances / spread + 1e-9).floor()
+      found.degrees_of_freedom = degrees.to_int() else panic("it's finite")
+    }
+  } else if variances.sqrt() >= 0.1 {
+    found.lower_bound = variances.sqrt()
+  }
+
+  found
+}
+
+// The chance that Student's t is between -t and t (Abramowitz and Stegun, 26.7.3 and 26.7.4).
+fn chance_within(t: F64, degrees: Int) -> F64 {
+  angle = (t / F64(degrees).sqrt()).atan()
+  var term = angle.cos().powi(degrees % 2), sum = 0.0
+  for power in degrees % 2..degrees - 1 by 2 {
+    sum += term
+    term *= angle.cos().powi(2) * F64(power + 1) / F64(power + 2)
+  }
+
+  if degrees % 2 == 0 { angle.sin() * sum } else { 2.0 / pi * (angle + angle.sin() * sum) }
+}
+
+// Allows for the three places of a table of t, and for any `rounding` in what was printed.
+pub fn Answer.has_margin(self, margin: F64?, rounding: F64) -> Bool {
+  error = @standard_error else return margin is none
+  var low = 1.9, high = 13.0
+  for _ in 0..30 {
+    middle = (low + high) / 2.0
+    if chance_within(middle, @degrees_of_freedom) < 0.95 { low = middle } else { high = middle }
+  }
+
+  agrees(margin, low * error, rounding + 0.0005 * error)
+}
+
+pub fn agrees(found: F64?, expected: F64?, rounding: F64) -> Bool {
+  if found is some(a) and expected is some(b) {
+    a.is_near(b, rounding + 1e-6)
+  } else {
+    found == expected
+  }
+}
