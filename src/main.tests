@@ -54,3 +54,23 @@ test "a reader that goes away ends the tool with 141" with scenarios {
     expect process.wait_for_exit(1m) == 141
   })
 }
+
+test "without holidays.csv, no day is a holiday" with scenarios {
+  with_sample(() => {
+    for (name, contents) in sample {
+      if name != "holidays.csv" { write_file("plain/{name}", contents) }
+    }
+
+    found = run_command("plain")
+    expect found.exit_code == 0
+      and found.stdout.count("Holidays counted as weekend days: none") == 2
+  })
+}
+
+test "a holidays.csv that can't be read isn't taken for a missing one" with scenarios {
+  with_sample(() => {
+    write_file("survey/holidays.csv", concat(["date,name\n2026-06-24,F", [u8(0xea)], "te\n"]))
+    found = run_command("survey")
+    expect found.exit_code == 2 and found.stdout == "" and found.stderr.contains("holidays.csv")
+  })
+}

@@ -1,4 +1,7 @@
+import ./draws { Site, Stratum }
 import ./fixtures { june_lake }
+import ./intake
+import ./model { Answer, Measure, agrees }
 
 // The report's lines, with single spaces between their words.
 fn plain_lines(lake: Lake) -> List<Text> {
@@ -21,4 +24,94 @@ test "a single day never shows zero error, even if nobody was fishing" {
     "Hours fished 0.0 0.0 ±0.0 all 8",
   ]
   expect plain_lines(lake).has("* {zero_error_note}")
+}
+
+// The cells of each row of the table that has this title.
+fn table_in(report: Str, title: Str) -> List<List<Text>> {
+  block = report.split_text("\n\n").first_where(part => part.starts_with("{title}  "))
+    else panic("there's no table for {title}")
+  block.lines()[1..].map(line => {
+    line.split_text("  ").map(cell => "{cell.trim()}").filter(cell => not cell.is_empty())
+  })
+}
+
+fn number_after(prefix: Str, cell: Str) -> F64? {
+  (try cell.strip_prefix(prefix)).replace(",", "").to_float()
+}
+
+fn expect_row(cells: [Text], measure: Measure, answer: Answer) {
+  species = if measure.species == "" { "all species" } else { measure.species }
+  expect cells[0] == match measure.name {
+    "hours" => "Hours fished"
+    "kept" => "Kept: {species}"
+    else => "Released: {species}"
+  }
+
+  if answer.value is none {
+    expect cells[1..].join("|") == "unestimated|-|-|none of {answer.days}"
+    return
+  }
+
+  expect agrees(number_after("", cells[1]), answer.value, 0.05)
+  expect agrees(number_after("", cells[2]), answer.standard_error, 0.05)
+  expect agrees(number_after("at least ", cells[2]), answer.lower_bound, 0.05)
+  expect (cells[2] == "unknown") == (answer.standard_error is none and answer.lower_bound is none)
+  expect answer.has_margin(number_after("±", cells[3]), 0.05)
+  expect (cells[3] == "unknown") == (answer.standard_error is none)
+  expect cells[4]
+    == if answer.days_covered == answer.days {
+      "all {answer.days}"
+    } else {
+      "only {answer.days_covered} of {answer.days}"
+    }
+}
+
+fn expect_totals(rows: [List<Text>], site: Site, strata: [Stratum]) {
+  measures = model.measures(site)
+  expect rows.size == measures.size
+  for position, measure in measures {
+    expect_row(rows[position], measure, model.answer(strata, measure))
+  }
+}
+
+fn expect_samples(cells: [Text], stratum: Stratum) {
+  parties = stratum.visits.flat_map(visit => visit.parties)
+  expect cells[1..6].map(cell => cell.to_int() else panic("it's a count")) == [
+    stratum.days,
+    Set.of(stratum.visits.map(visit => visit.date)).size,
+    stratum.visits.sum(visit => visit.counts.size),
+    parties.size,
+    parties.count(party => party.hauls.sum(haul => haul.kept + haul.released) == 0),
+  ]
+  hours = parties.sum(party => F64(party.anglers) * party.hours)
+  expect agrees(number_after("", cells[6]), hours, 0.05)
+}
+
+test "every table matches the model, and each gap has its note" (seed: u32) {
+  survey = draws.survey(seed)
+  lakes = intake.read_survey(survey.files())
+  for number, site in survey.sites {
+    report = text([lakes[number]], shows_groups: true)
+    expect_totals(table_in(report, "Season"), site, site.strata)
+    samples = table_in(report, "Group")
+    expect samples.size == site.strata.size
+    for position, stratum in site.strata {
+      title = "{stratum.year}-{stratum.month.zero_pad(2)} {stratum.day_type}s"
+      expect_totals(table_in(report, title), site, [stratum])
+      expect samples[position][0] == title
+      expect_samples(samples[position], stratum)
+
+      sampled = Set.of(stratum.visits.map(visit => visit.date)).size
+      fish = model.answer([stratum], Measure { name: "kept" })
+      expect report.contains("* {title}: unestimated") == (sampled == 0)
+      expect report.contains("* {title}: only one day") == (sampled == 1)
+      expect report.contains("* {title}: catch is unestimated")
+        == (sampled > 0 and fish.value is none)
+      expect report.contains("* {title}: all of its interviews are from one day")
+        == (sampled > 1 and fish.value is not none and fish.standard_error is none)
+    }
+
+    shows_zero = report.lines().any(line => line.words().list().join(" ").contains(" 0.0 ±"))
+    expect report.contains(zero_error_note) == shows_zero
+  }
 }

@@ -25,5 +25,11 @@ diff "$tests/summary.txt" out
 expect_exit 2 "$PROGRAM" missing
 expect_text err 'no such file or folder'
 
+# A full disk mustn't leave half a report that looks like a whole one.
+if [ -w /dev/full ]; then
+  expect_exit 3 sh -c '"$0" "$1" > /dev/full' "$PROGRAM" "$tests/../sample"
+  expect_text err 'output was lost'
+fi
+
 expect_exit 0 "$PROGRAM" --help
 expect_text out usage
