@@ -1,6 +1,7 @@
 # Notes
 
 ## Open questions about the spec
+- **Do any clerks interview only anglers who have finished?** A shift's hours all get the rate of the trips that ended in it. If trips span shifts, and the long ones catch faster, that comes out low: by 4% to 7% in a simulated fishery, and by about 2% or less once unfinished trips are asked too. Pooling a group's rates might cure it, but would change every catch figure, so we keep a rate for each shift.
 - **What does it mean for an interview to "count toward effort"?** Hours fished are expanded from the counts, as is usual in a roving survey, and adding the interviews' hours would count those anglers twice. So we take it to mean that the interview's hours are always in the fishing time that catch is divided by. An interview in a shift whose counts were all zero adds no hours fished, and the report points it out.
 - **Should very short unfinished trips be dropped?** Many departments drop those under half an hour, but that would drop interviews with no catch. We keep them, with less weight.
 - **What error should a group with one sampled day have?** We say that it's unknown, and that the season's error is "at least" that of the other groups. We don't borrow a variance from another month.

@@ -32,9 +32,12 @@ fn draw_month(edit rng: random.Rng) -> List<List<Outing>> {
   })
 }
 
-// Samples three days of each type. A clerk counts twice in the shift, and asks half of those seen.
+// Whom a clerk interviews: anglers who are seen at a count, those who leave in the shift, or both.
+type Asked = fishing | leaving | both
+
+// Samples three days of each type. A clerk counts twice in the shift, and asks half of those met.
 // Returns the season's hours fished and fish kept.
-fn survey_once(month: [List<Outing>], edit rng: random.Rng) -> (Total, Total) {
+fn survey_once(month: [List<Outing>], asked: Asked, edit rng: random.Rng) -> (Total, Total) {
   var days = List.filled_by(30, day => day)
   rng.shuffle(edit days)
   sampled = days.filter(day => is_weekend(day))[..3] + days.filter(day => not is_weekend(day))[..3]
@@ -44,16 +47,24 @@ fn survey_once(month: [List<Outing>], edit rng: random.Rng) -> (Total, Total) {
     date = (day + 1).zero_pad(2)
     (shift, shift_start) = if rng.below(4) == 0 { ("AM", 6 * 60) } else { ("PM", 14 * 60) }
     first_count = shift_start + rng.below(240)
+    var met = List<(Outing, Int, Str)>()
     for now in [first_count, first_count + 240] {
       present = month[day].filter(outing => outing.start < now <= outing.end)
       counts.push("{date},{shift},{now / 60}:{(now % 60).zero_pad(2)},{present.size}")
-      for outing in present {
-        if rng.below(2) == 0 { continue }
-        id = interviews.size
-        interviews.push("{date},{shift},{id},1,{F64(now - outing.start) / 60.0},unfinished")
-        fish = outing.fish_times.count(minute => minute < now)
-        if fish > 0 { catches.push("{date},{id},Pike,{fish},0") }
-      }
+      if asked != :leaving { met += present.map(outing => (outing, now, "unfinished")) }
+    }
+
+    leaving = month[day].filter(outing => shift_start < outing.end <= shift_start + 480)
+    if asked != :fishing {
+      met += leaving.map(outing => (outing, outing.end, "finished"))
+    }
+
+    for (outing, now, trip) in met {
+      if rng.below(2) == 0 { continue }
+      id = interviews.size
+      interviews.push("{date},{shift},{id},1,{F64(now - outing.start) / 60.0},{trip}")
+      fish = outing.fish_times.count(minute => minute < now)
+      if fish > 0 { catches.push("{date},{id},Pike,{fish},0") }
     }
   }
 
@@ -67,7 +78,24 @@ fn survey_once(month: [List<Outing>], edit rng: random.Rng) -> (Total, Total) {
   (figures[0].season, figures[1].season)
 }
 
-fn expect_honest(totals: [Total], truth: F64) {
+// Hours should center on the truth, and catch on `expected_fish`. Margins should reach the truth.
+fn expect_honest_surveys(
+  month: [List<Outing>],
+  asked: Asked,
+  expected_fish: F64,
+  edit rng: random.Rng,
+) {
+  surveys = List.filled_by(1000, _ => survey_once(month, asked, edit rng))
+  hours = F64(month.flat_map(day => day).sum(outing => outing.end - outing.start)) / 60.0
+  expect_honest(surveys.map(pair => pair.0), hours, hours)
+  expect_honest(surveys.map(pair => pair.1), true_fish(month), expected_fish)
+}
+
+fn true_fish(month: [List<Outing>]) -> F64 {
+  F64(month.flat_map(day => day).sum(outing => outing.fish_times.size))
+}
+
+fn expect_honest(totals: [Total], truth: F64, center: F64) {
   var sum = 0.0, hits = 0
   for found in totals {
     value = found.value else panic("both groups were sampled")
@@ -76,20 +104,54 @@ fn expect_honest(totals: [Total], truth: F64) {
   }
 
   surveys = F64(totals.size)
-  expect (sum / surveys).is_near(truth, 0.04 * truth)
+  expect (sum / surveys).is_near(center, 0.04 * center)
   expect F64(hits) / surveys >= 0.93
 }
 
 test "estimates center on the truth, and their margins nearly always reach it" {
   set_time_limit(120s)
+  asked = each(Asked.fishing, Asked.both)
   var rng = random.new(each(1, 2, 3))
   month = draw_month(edit rng)
-  surveys = List.filled_by(1000, _ => survey_once(month, edit rng))
+  expect_honest_surveys(month, asked, true_fish(month), edit rng)
+}
 
-  outings = month.flat_map(day => day)
-  expect_honest(
-    surveys.map(pair => pair.0),
-    F64(outings.sum(outing => outing.end - outing.start)) / 60.0,
-  )
-  expect_honest(surveys.map(pair => pair.1), F64(outings.sum(outing => outing.fish_times.size)))
+// Moves a trip that spans 14:00 to start then, so that it's all in one shift.
+fn within_one_shift(outing: Outing) -> Outing {
+  delay = if outing.start < 14 * 60 < outing.end { 14 * 60 - outing.start } else { 0 }
+  Outing {
+    start: outing.start + delay,
+    end: outing.end + delay,
+    fish_times: outing.fish_times.map(minute => minute + delay),
+  }
+}
+
+// The mean of these anglers' own rates would come out about a seventh too low.
+test "finished trips alone center on the truth, if none spans two shifts" {
+  set_time_limit(120s)
+  var rng = random.new(each(1, 2, 3))
+  month = draw_month(edit rng).map(day => day.map(outing => within_one_shift(outing)))
+  expect_honest_surveys(month, :leaving, true_fish(month), edit rng)
+}
+
+// A shift's hours all get the rate of those who left in it, and the long trips that catch faster
+// mostly leave in the evening. So even a census would come out low. NOTES.md asks about this.
+test "finished trips alone run low, if the better trips end in a later shift" {
+  set_time_limit(120s)
+  var rng = random.new(each(1, 2, 3))
+  month = draw_month(edit rng)
+  var census = 0.0
+  for day in month {
+    for start in [6 * 60, 14 * 60] {
+      fished = day.sum(outing => max(0, min(outing.end, start + 480) - max(outing.start, start)))
+      left = day.filter(outing => start < outing.end <= start + 480)
+      fish = left.sum(outing => outing.fish_times.size)
+      if fish > 0 {
+        census += F64(fished * fish) / F64(left.sum(outing => outing.end - outing.start))
+      }
+    }
+  }
+
+  expect 0.94 < census / true_fish(month) < 0.96
+  expect_honest_surveys(month, :leaving, census, edit rng)
 }
