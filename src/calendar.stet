@@ -37,9 +37,20 @@ pub fn Season.groups(self) -> Map<GroupKey, List<Date>> {
     every date in dates { dates.count_of(date) == 1 }
   }
 
-  @first_day.through(@last_day).group_by(date => @group_of(date))
+  claim result.entry_list().sum(entry => entry.value.size) == season_length(self)
+
+  dates = @first_day.through(@last_day)
+  groups = dates.group_by(date => @group_of(date))
+  proof sum_by_groups(dates, date => @group_of(date), groups, _ => 1)
+  prove dates.sum(_ => 1) == dates.size
+  prove every entry in groups.entry_list() { entry.value.sum(_ => 1) == entry.value.size }
+  groups
 }
 
-spec fn is_in_season(season: Season, date: Date) -> Bool {
+pub spec fn season_length(season: Season) -> Int {
+  max(0, season.last_day.day_number() - season.first_day.day_number() + 1)
+}
+
+pub spec fn is_in_season(season: Season, date: Date) -> Bool {
   season.first_day.day_number() <= date.day_number() <= season.last_day.day_number()
 }

@@ -19,7 +19,8 @@ test "what isn't known is blank" {
 }
 
 test "a name can't run as a formula" {
-  lake = Lake { ..june_lake([]), name: "=1+1" }
+  var lake = june_lake([])
+  lake.name = "=1+1"
   expect csv.rows(to_csv([lake]), ',')[1][0] == "'=1+1"
 }
 

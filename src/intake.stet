@@ -120,9 +120,10 @@ fn read_probability(number: F64) -> Probability? {
 
 fn schedule(edit lake: Lake, shift: Shift, row: ShiftRow) {
   shift_key = unicode.name_key(shift.name)
-  for key, edit group in lake.groups {
+  for key in lake.groups.keys() {
     if not row.applies_to(key) { continue }
     place = "{lake.name} on {key.label()}"
+    edit group = lake.group(key) else panic("it's one of the lake's keys")
     if group.shifts.has(shift_key) {
       fail Refusal { reason: "{shift.name} is listed twice for {place}" }
     }
@@ -160,7 +161,7 @@ fn Intake.group_on(self, lake_name: Str, date: Date) -> edit Group fails Refusal
     fail Refusal { reason: "{date} is outside the season at {lake.name}" }
   }
 
-  lake.groups.get(lake.season.group_of(date)) else panic("every day of the season has a group")
+  lake.group(lake.season.group_of(date)) else panic("every day of the season has a group")
 }
 
 data CountRow { lake: Name, date: Date, shift: Name, time: ClockTime, anglers: u32 }

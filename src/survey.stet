@@ -1,14 +1,38 @@
 // What the clerks recorded, arranged by lake and sampling group.
 import time { Date }
-import ./calendar { GroupKey, Season }
+import ./calendar { GroupKey, Season, is_in_season, season_length }
 import ./shifts { Shift }
 
-pub data Lake {
-  name: Text,
-  season: Season,
-  groups: Map<GroupKey, Group>,
-  species: Set<Text> = Set(),
+pub type Lake {
+  pub name: Text,
+  pub readonly season: Season,
+  pub readonly groups: Map<GroupKey, Group>,
+  pub species: Set<Text> = Set(),
 }
+  // Every day of the season is in its own group.
+  claim every date: Date {
+    if is_in_season(@season, date) {
+      @groups.get(@season.group_of(date)) is some(group) and group.dates.has(date)
+    }
+  }
+
+  // A group has no other days, and none of them twice.
+  claim every key, group in @groups {
+    every date in group.dates {
+      is_in_season(@season, date)
+        and @season.group_of(date) == key
+        and group.dates.count_of(date) == 1
+    }
+  }
+
+  claim @groups.values().sum(group => group.dates.size) == season_length(@season)
+
+  // A sample only stands for the group that its day is in.
+  claim every _, group in @groups {
+    every date, _ in group.sampled_days { group.dates.has(date) }
+  }
+
+pub fn Lake.group(self, key: GroupKey) -> edit Group? { @groups.get(key) }
 
 pub data Group {
   dates: List<Date>,
@@ -52,13 +76,19 @@ pub fn Interview.angler_hours(self) -> F64 { F64(@anglers) * F64(@hours) }
 
 // Returns a lake with no samples yet. Its groups are in order of month, with weekdays first.
 pub fn Lake.new(name: Str, take season: Season) -> Lake {
-  calendar =
-    season.groups().entry_list().sorted_by(entry => (entry.key.month, Int(entry.key.day_type)))
-  Lake {
-    name,
-    season,
-    groups: Map.of(calendar, entry => (entry.key, Group { dates: entry.value })),
-  }
+  claim identical(result.season, old season)
+  claim every _, group in result.groups { group.sampled_days.is_empty() }
+
+  unsorted = season.groups().entry_list()
+  prove unsorted.all_distinct(entry => entry.key)
+  calendar = unsorted.sorted_by(entry => (entry.key.month, Int(entry.key.day_type)))
+  groups = Map.of(calendar, entry => (entry.key, Group { dates: entry.value }))
+  prove calendar.sum(entry => entry.value.size) == season_length(season)
+  prove calendar.all_distinct(entry => entry.key)
+  prove groups.size == calendar.size
+  prove groups.values().map(group => group.dates.size) == calendar.map(entry => entry.value.size)
+  prove groups.values().sum(group => group.dates.size) == calendar.sum(entry => entry.value.size)
+  Lake { name, season, groups }
 }
 
 pub fn Group.worked_shifts(self) -> List<read WorkedShift> {
