@@ -22,6 +22,7 @@ pub fn Estimate.value(self) -> F64? {
 pub fn jackknife<Day: Copy>(days: [Day], expand: fn([Day]) -> F64?) -> Estimate {
   claim if days.is_empty() { result is :unestimated }
   claim if days.size == 1 { result is not :measured(_) }
+  claim if not days.is_empty() { identical(result.value(), expand(days)) }
 
   if days.is_empty() { return :unestimated }
   value = expand(days) else return :unestimated

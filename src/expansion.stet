@@ -1,7 +1,7 @@
 // Expands a group's samples: from counts to a shift, from shifts to a day, and from days to the
 // whole group.
 import ./estimate { Estimate, jackknife, mean }
-import ./rates { Tally, Target }
+import ./rates { Tally, Target, effort_of }
 import ./shifts
 import ./survey { Group, SampledDay, WorkedShift }
 
@@ -19,17 +19,82 @@ pub fn hours_fished(group: Group) -> Estimate {
 }
 
 pub fn fish_caught(group: Group, target: Target) -> Estimate {
-  claim if group.sampled_days.is_empty() { result is :unestimated }
+  claim (result is :unestimated) == not has_catch_data(group)
   claim if group.sampled_days.size == 1 { result is not :measured(_) }
+  claim if group.sampled_days.values().count(day => has_interviews(day)) >= 2 {
+    result is :measured(_)
+  }
+
+  // The rate that shifts borrow rests on every interview in the group.
+  claim before jackknife<DayCatch>(days, _) {
+    days.sum(day => day.interviews.effort)
+      == group.sampled_days.values().sum(day => day_effort(day))
+  }
 
   days = group.sampled_days.map((_, day) => day_catch(group, day, target))
+  spec interviewed_days = days.count(day => day.interviews.effort > 0)
+  prove interviewed_days == group.sampled_days.values().count(day => has_interviews(day))
+  prove every day in days { day.interviews.effort >= 0 }
+  prove every left_out in 0..days.size {
+    if interviewed_days >= 2 {
+      (days[..left_out] + days[left_out + 1..]).sum(day => day.interviews.effort) > 0
+    }
+  } by {
+    effort_remains(days, left_out)
+  }
+
   jackknife(days, kept => F64(group.dates.size) * try mean_daily_catch(kept))
+}
+
+// A sampled group's catch can be estimated if anyone was interviewed, or nobody was counted.
+pub spec fn has_catch_data(group: Group) -> Bool {
+  not group.sampled_days.is_empty()
+    and ((any _, day in group.sampled_days { has_interviews(day) })
+      or not any _, day in group.sampled_days { has_anglers(day) })
+}
+
+spec fn has_interviews(day: SampledDay) -> Bool {
+  any _, worked in day.shifts { not worked.interviews.is_empty() }
+}
+
+spec fn has_anglers(day: SampledDay) -> Bool {
+  any _, worked in day.shifts {
+    any _, anglers in worked.counts { anglers > 0 }
+  }
+}
+
+spec fn day_effort(day: SampledDay) -> Int {
+  claim result >= 0 and (result > 0) == has_interviews(day)
+
+  day.shifts.values().sum(worked => shift_effort(worked))
+}
+
+spec fn shift_effort(worked: WorkedShift) -> Int {
+  claim result >= 0 and (result > 0) == not worked.interviews.is_empty()
+
+  worked.interviews.values().sum(interview => effort_of(interview))
+}
+
+// With interviews on two days, some are left whichever day is left out.
+proof fn effort_remains(days: [DayCatch], left_out: Int) {
+  require 0 <= left_out < days.size, every day in days { day.interviews.effort >= 0 }
+  require days.count(day => day.interviews.effort > 0) >= 2
+  claim (days[..left_out] + days[left_out + 1..]).sum(day => day.interviews.effort) > 0
+
+  kept = days[..left_out] + days[left_out + 1..]
+  prove kept.count(day => day.interviews.effort > 0) >= 1
+  prove every day in kept { day.interviews.effort >= 0 }
 }
 
 // A sampled day, expanded to all of its shifts. Its catch is `fish`, plus `borrowing_hours` of
 // fishing at the group's rate. That's kept apart so that the rate is worked out afresh when a day
 // is left out, and its error becomes part of the estimate's.
-data DayCatch { fish: F64 = 0.0, borrowing_hours: F64 = 0.0, interviews: Tally = Tally {} }
+data DayCatch {
+  fish: F64 = 0.0,
+  borrowing_hours: F64 = 0.0,
+  interviews: Tally = Tally {},
+  has_anglers: Bool = false,
+}
 
 // A shift with fewer hours of interviews than this makes up the rest at its group's rate. Otherwise
 // one lucky angler who had just arrived could set the rate for everyone.
@@ -41,6 +106,16 @@ pub fn borrows_rate(worked: WorkedShift) -> Bool {
 }
 
 fn day_catch(group: Group, day: SampledDay, target: Target) -> DayCatch {
+  // Every interview of the day adds its effort, once.
+  claim result.interviews.effort == day_effort(day)
+  claim result.has_anglers == has_anglers(day)
+
+  // A shift's own rate rests on all of its interviews.
+  claim before rates.tally(interviews, asked) {
+    asked == target
+      and any _, worked in day.shifts { identical(interviews, worked.interviews.values()) }
+  }
+
   factor = day_factor(group, day)
   var sum = DayCatch {}
   for _, worked in day.shifts {
@@ -50,6 +125,7 @@ fn day_catch(group: Group, day: SampledDay, target: Target) -> DayCatch {
     sum.fish += fished * interviews.fish / basis
     sum.borrowing_hours += fished * (basis - interviews.hours()) / basis
     sum.interviews = rates.pooled([sum.interviews, interviews])
+    if worked.counts.any((_, anglers) => anglers > 0) { sum.has_anglers = true }
   }
 
   sum
@@ -57,10 +133,15 @@ fn day_catch(group: Group, day: SampledDay, target: Target) -> DayCatch {
 
 // Returns none if anglers were counted and nobody was interviewed.
 fn mean_daily_catch(days: [DayCatch]) -> F64? {
+  claim (result is none)
+    == (days.any(day => day.has_anglers) and days.sum(day => day.interviews.effort) == 0)
+
+  claim before rates.Tally.rate(pool) { pool.effort == days.sum(day => day.interviews.effort) }
+
+  if not days.any(day => day.has_anglers) { return 0.0 }
+
   fish = mean(days.map(day => day.fish))
   borrowing_hours = mean(days.map(day => day.borrowing_hours))
-  if borrowing_hours == 0.0 { return fish }
-
   fish + borrowing_hours * try rates.pooled(days.map(day => day.interviews)).rate()
 }
 

@@ -35,7 +35,7 @@ pub fn tally(interviews: [Interview], target: Target) -> Tally {
   }
 }
 
-spec fn effort_of(interview: Interview) -> Int {
+pub spec fn effort_of(interview: Interview) -> Int {
   claim result > 0
 
   if interview.trip == :finished {
