@@ -1,5 +1,6 @@
 // Works out all of a lake's figures, for any report to lay out.
 import unicode
+import ./calendar { season_length }
 import ./estimate { Estimate }
 import ./expansion
 import ./rates { Fate, Target }
@@ -14,30 +15,137 @@ pub data Figure { quantity: Quantity, season: Total, by_group: List<Total> }
 // Lists hours, then fish kept, then fish released. The figure for all species is estimated on its
 // own, because species are caught together and their variances don't add.
 pub fn figures(lake: Lake) -> List<Figure> {
+  // No figure is missing.
+  spec listed = result.map(found => found.quantity)
+  claim listed.has(:hours) and every fate: Fate { lists_catch(listed, fate, lake.species.keys()) }
+
+  claim every found in result { is_honest_figure(found, lake) }
+
   species = lake.species.keys().sorted_by(name => unicode.name_key(name))
   var quantities: List<Quantity> = [:hours]
-  for fate in Fate.all {
+  for done, fate in Fate.all {
+    invariant quantities.has(:hours)
+    invariant every earlier in Fate.all[..done] { lists_catch(quantities, earlier, species) }
+
     quantities.push(:fish(Target { fate, species: none }))
-    for name in species { quantities.push(:fish(Target { fate, species: name })) }
+    for named, name in species {
+      invariant quantities.has(:hours)
+      invariant every earlier in Fate.all[..done] { lists_catch(quantities, earlier, species) }
+      invariant lists_catch(quantities, fate, species[..named])
+
+      quantities.push(:fish(Target { fate, species: name }))
+    }
   }
 
-  quantities.map(quantity => figure(lake, quantity))
+  prove every name in lake.species.keys() { species.has(name) }
+  prove every fate: Fate { lists_catch(quantities, fate, species) }
+  found = quantities.map(quantity => figure(lake, quantity))
+  prove found.map(one => one.quantity) == quantities
+  found
+}
+
+spec fn lists_catch(quantities: [Quantity], fate: Fate, species: [Text]) -> Bool {
+  quantities.has(:fish(Target { fate, species: none }))
+    and every name in species { quantities.has(:fish(Target { fate, species: name })) }
 }
 
 fn figure(lake: Lake, take quantity: Quantity) -> Figure {
+  claim result.quantity == old quantity and is_honest_figure(result, lake)
+
+  // The season adds up each group's estimate, once.
+  claim if result.season.value is some(value) {
+    identical(
+      value,
+      lake.groups.values().filter_map(group => estimate_of(group, result.quantity).value()).sum(),
+    )
+  }
+
   parts = lake.groups.map((_, group) => Part {
     days: group.dates.size,
     estimate: estimate_of(group, quantity),
   })
 
-  Figure {
-    quantity,
-    season: total.add_up(parts),
-    by_group: parts.map(part => total.add_up([part])),
+  season = total.add_up(parts)
+  by_group = parts.map(part => total.add_up([part]))
+
+  spec groups = lake.groups.values()
+  prove parts.size == groups.size
+  prove every at, group in groups { is_share(parts[at], group, quantity) }
+  proof shares_add_up(parts, groups, quantity, season)
+  prove every at, group in groups { is_honest(by_group[at], [group], quantity) } by {
+    shares_add_up([parts[at]], [group], quantity, by_group[at])
+  }
+
+  prove every at, group in groups { identical(parts[at].estimate, estimate_of(group, quantity)) }
+  prove identical(
+    parts.map(part => part.estimate.value()),
+    groups.map(group => estimate_of(group, quantity).value()),
+  )
+  prove identical(
+    parts.filter_map(part => part.estimate.value()),
+    groups.filter_map(group => estimate_of(group, quantity).value()),
+  )
+  Figure { quantity, season, by_group }
+}
+
+spec fn is_share(part: Part, group: Group, quantity: Quantity) -> Bool {
+  part.days == group.dates.size
+    and (part.estimate is :unestimated) == not has_data(group, quantity)
+    and (group.sampled_days.size != 1 or part.estimate is not :measured(_))
+}
+
+proof fn shares_add_up(parts: [Part], groups: [Group], quantity: Quantity, sum: Total) {
+  require parts.size == groups.size,
+    every at, group in groups { is_share(parts[at], group, quantity) }
+  require total.add_up(parts) returns _, identical(total.add_up(parts), sum)
+  claim is_honest(sum, groups, quantity)
+
+  prove parts.sum(part => part.days) == groups.sum(group => group.dates.size)
+  prove parts.sum(part => if part.estimate is :unestimated { 0 } else { part.days })
+    == groups.sum(group => if has_data(group, quantity) { group.dates.size } else { 0 })
+  prove parts.all(part => part.estimate is :unestimated)
+    == not groups.any(group => has_data(group, quantity))
+  prove if groups.any(group => has_data(group, quantity) and group.sampled_days.size == 1) {
+    parts.any(part => part.estimate is :error_unknown(_))
+  }
+}
+
+pub spec fn is_honest_figure(found: Figure, lake: Lake) -> Bool {
+  groups = lake.groups.values()
+  found.season.days == season_length(lake.season)
+    and is_honest(found.season, groups, found.quantity)
+    and found.by_group.size == groups.size
+    and every position, group in groups {
+      is_honest(found.by_group[position], [group], found.quantity)
+    }
+}
+
+// The spec's rules for a total of these groups, in terms of what the clerks recorded.
+pub spec fn is_honest(sum: Total, groups: [Group], quantity: Quantity) -> Bool {
+  has_single_day = groups.any(group => has_data(group, quantity) and group.sampled_days.size == 1)
+  sum.days == groups.sum(group => group.dates.size)
+    and sum.days_covered
+      == groups.sum(group => if has_data(group, quantity) { group.dates.size } else { 0 })
+    and (sum.value is not none) == groups.any(group => has_data(group, quantity))
+    and match sum.error {
+      :unknown => true
+      :at_least(bound) => bound >= 0.1 and sum.value is not none
+      :measured(_, _) => not has_single_day and sum.value is not none
+    }
+}
+
+spec fn has_data(group: Group, quantity: Quantity) -> Bool {
+  if quantity == :hours {
+    not group.sampled_days.is_empty()
+  } else {
+    expansion.has_catch_data(group)
   }
 }
 
 fn estimate_of(group: Group, quantity: Quantity) -> Estimate {
+  claim (result is :unestimated) == not has_data(group, quantity)
+  claim if group.sampled_days.size == 1 { result is not :measured(_) }
+
   match quantity {
     :hours => expansion.hours_fished(group)
     :fish(target) => expansion.fish_caught(group, target)

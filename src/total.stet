@@ -22,11 +22,17 @@ pub fn add_up(parts: [Part]) -> Total {
   claim result.days_covered
     == parts.sum(part => if part.estimate is :unestimated { 0 } else { part.days })
 
+  // Each estimate is added once.
+  claim if result.value is some(value) {
+    identical(value, parts.filter_map(part => part.estimate.value()).sum())
+  }
+
   // A group's unknown error is never taken for zero.
   claim (result.error is :measured(_, _))
     == (parts.any(part => part.estimate is :measured(_))
       and not parts.any(part => part.estimate is :error_unknown(_)))
   claim if result.error is :at_least(bound) { bound >= 0.1 }
+  claim if not parts.any(part => part.estimate is :measured(_)) { result.error is :unknown }
 
   values = parts.filter_map(part => part.estimate.value())
   Total {
