@@ -11,6 +11,12 @@ const header: List<Text> = [
 ]
 
 pub fn to_csv(lakes: [Lake]) -> Text {
+  // Every row but the header shows a total that keeps the rules, for the groups that it names.
+  claim before csv.Writer.write_row(_, cells) { cells == header or last row returned cells }
+  claim before row(lake, group, quantity, sum) {
+    results.is_honest_under(group, lake, sum, quantity)
+  }
+
   var writer = csv.Writer.for_people(',', line_ending: :lf)
   writer.write_row(header)
   for lake in lakes {
@@ -30,6 +36,8 @@ pub fn to_csv(lakes: [Lake]) -> Text {
 }
 
 fn row(lake: Lake, group: GroupKey?, quantity: Quantity, sum: Total) -> List<Text> {
+  claim result.size == 13 and result[6..] == total_cells(sum)
+
   place: List<Text> = if group is some(key) {
     [lake.name, "group", "{key.month}", key.day_type.name]
   } else {
@@ -45,6 +53,18 @@ fn row(lake: Lake, group: GroupKey?, quantity: Quantity, sum: Total) -> List<Tex
 }
 
 fn total_cells(sum: Total) -> List<Text> {
+  claim result.size == 7
+  claim if sum.value is some(value) {
+    result[0] == (if sum.days_covered == sum.days { "complete" } else { "partial" })
+      and result[1] == number(value)
+  } else {
+    result[0] == "unestimated" and result[1] == ""
+  }
+
+  // An error that wasn't measured has no number, and nor does its margin.
+  claim if sum.error is not :measured(_, _) { result[2] == "" and result[3] == "" }
+  claim if sum.error is :at_least(bound) { result[4] == number(bound) } else { result[4] == "" }
+
   days: List<Text> = ["{sum.days}", "{sum.days_covered}"]
   var cells: List<Text> = ["unestimated", ""]
   if sum.value is some(value) {

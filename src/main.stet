@@ -35,6 +35,19 @@ fn read_if_present(path: Path) -> Text? {
 }
 
 fn main() -> u8 {
+  // A survey with a mistake gets no report.
+  claim before io.with_stdout(_) { intake.read_survey returned _ }
+
+  // After reading a survey, it exits with 0 only if it printed a whole report of it, and no more.
+  claim if result == 0 {
+    every intake.read_survey(_) returned lakes {
+      io.printed() is some(out)
+        and (out == report.text(lakes, shows_groups: false).bytes
+          or out == report.text(lakes, shows_groups: true).bytes
+          or out == export.to_csv(lakes).bytes)
+    }
+  }
+
   options = cli.read<Options>("creel") catch e { return cli.report(e) }
   files = read_files(options.folder.path()) catch e { return io.report(2, "creel: {e}") }
   lakes = intake.read_survey(files) catch mistakes {

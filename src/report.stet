@@ -1,5 +1,6 @@
 // Lays out each lake's results for people to read.
 import unicode
+import ./calendar { GroupKey }
 import ./caveats
 import ./results { Figure, Quantity }
 import ./survey { Group, Lake }
@@ -13,15 +14,20 @@ pub fn text(lakes: [Lake], shows_groups: Bool) -> Text {
 }
 
 fn sections(lake: Lake, shows_groups: Bool) -> List<Text> {
+  // Every table of totals keeps the rules, for the groups that its title names.
+  claim before totals_table(group, totals) {
+    every (quantity, sum) in totals { results.is_honest_under(group, lake, sum, quantity) }
+  }
+
   figures = results.figures(lake)
   var blocks: List<Text> = [
     heading(lake),
-    totals_table("Season", figures.map(figure => total_row(figure.quantity, figure.season))),
+    totals_table(none, figures.map(figure => (figure.quantity, figure.season))),
   ]
   if shows_groups {
     for position, key in lake.groups.keys() {
-      rows = figures.map(figure => total_row(figure.quantity, figure.by_group[position]))
-      blocks.push(totals_table(key.label(), rows))
+      totals = figures.map(figure => (figure.quantity, figure.by_group[position]))
+      blocks.push(totals_table(key, totals))
     }
   }
 
@@ -57,11 +63,28 @@ fn heading(lake: Lake) -> Text {
     + "Holidays counted as weekend days: {holiday_list}\n"
 }
 
-fn totals_table(title: Str, rows: [List<Text>]) -> Text {
+// With no group, the totals are the season's.
+fn totals_table(group: GroupKey?, totals: [(Quantity, Total)]) -> Text {
+  title = group.map(key => key.label()) else "Season"
+  rows = totals.map(((quantity, sum)) => total_row(quantity, sum))
   table_of([title, "Estimate", "Std. error", "95% margin", "Days covered"], rows)
 }
 
 fn total_row(quantity: Quantity, sum: Total) -> List<Text> {
+  claim result.size == 5 and result[4] == coverage(sum)
+  claim result[1] == if sum.value is some(value) { number(value) } else { "unestimated" }
+
+  // An error that wasn't measured has no number but a lower bound, and has no margin.
+  claim if sum.value is none {
+    result[2] == "-" and result[3] == "-"
+  } else {
+    match sum.error {
+      :unknown => result[2] == "unknown" and result[3] == "unknown"
+      :at_least(bound) => result[2] == "at least {number(bound)}" and result[3] == "unknown"
+      :measured(error, margin) => result[2] == number(error) and result[3] == "±{number(margin)}"
+    }
+  }
+
   value = sum.value else return [label(quantity), "unestimated", "-", "-", coverage(sum)]
   match sum.error {
     :unknown => [label(quantity), number(value), "unknown", "unknown", coverage(sum)]
@@ -93,6 +116,8 @@ fn label(quantity: Quantity) -> Text {
 }
 
 fn coverage(sum: Total) -> Text {
+  claim result.starts_with("all ") == (sum.days_covered == sum.days)
+
   if sum.days_covered == sum.days { return "all {sum.days}" }
   if sum.days_covered == 0 { "none of {sum.days}" } else { "only {sum.days_covered} of {sum.days}" }
 }

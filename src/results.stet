@@ -1,6 +1,6 @@
 // Works out all of a lake's figures, for any report to lay out.
 import unicode
-import ./calendar { season_length }
+import ./calendar { GroupKey, season_length }
 import ./estimate { Estimate }
 import ./expansion
 import ./rates { Fate, Target }
@@ -132,6 +132,12 @@ pub spec fn is_honest(sum: Total, groups: [Group], quantity: Quantity) -> Bool {
       :at_least(bound) => bound >= 0.1 and sum.value is not none
       :measured(_, _) => not has_single_day and sum.value is not none
     }
+}
+
+// The same, for a total that's shown under this group's name, or with none, as the season's.
+pub spec fn is_honest_under(key: GroupKey?, lake: Lake, sum: Total, quantity: Quantity) -> Bool {
+  named = key else return is_honest(sum, lake.groups.values(), quantity)
+  lake.groups.get(named) is some(group) and is_honest(sum, [group], quantity)
 }
 
 spec fn has_data(group: Group, quantity: Quantity) -> Bool {
