@@ -168,7 +168,13 @@ data CountRow { lake: Name, date: Date, shift: Name, time: ClockTime, anglers: u
 CountRow is csv.Csv
 
 fn Intake.add_count(edit self, row: CountRow) {
+  // A count that isn't refused is in its own lake, group, day and shift, and replaces none.
+  claim if succeeds {
+    stored_count(old @lakes, row) is none and stored_count(@lakes, row) == row.anglers
+  }
+
   edit group = @group_on(row.lake, row.date)
+  prove group.dates.has(row.date)  // This keeps the proof of Lake's claims short.
   shift_key = unicode.name_key(row.shift)
   shift = group.shifts.get(shift_key)
     else fail Refusal { reason: "shifts.csv has no shift {row.shift} for {row.lake} on {row.date}" }
@@ -178,12 +184,24 @@ fn Intake.add_count(edit self, row: CountRow) {
 
   edit day = group.sampled_days.get_or_insert(row.date, SampledDay {})
   edit worked = day.shifts.get_or_insert(shift_key, WorkedShift { shift })
-  minute = shift.minutes_into(row.time)
+  minute = worked.shift.minutes_into(row.time)
   if worked.counts.has(minute) {
     fail Refusal { reason: "that shift already has a count at {row.time}" }
   }
 
   worked.counts[minute] = row.anglers
+}
+
+spec fn stored_count(lakes: Map<Text, Lake>, row: CountRow) -> u32? {
+  worked = try stored_shift(lakes, row.lake, row.date, row.shift)
+  worked.counts.get(worked.shift.minutes_into(row.time))
+}
+
+spec fn stored_shift(lakes: Map<Text, Lake>, name: Str, date: Date, shift: Str) -> WorkedShift? {
+  lake = try lakes.get(unicode.name_key(name))
+  group = try lake.groups.get(lake.season.group_of(date))
+  day = try group.sampled_days.get(date)
+  day.shifts.get(unicode.name_key(shift))
 }
 
 // Catches have a file of their own, so an interview is complete without any.
@@ -200,6 +218,15 @@ data InterviewRow {
 InterviewRow is csv.Csv
 
 fn Intake.add_interview(edit self, row: InterviewRow) {
+  // An interview that isn't refused is in its own lake, group, day and shift, and replaces none.
+  claim if succeeds { stored_interview(old @lakes, row) is none }
+  claim if succeeds {
+    stored_interview(@lakes, row) is some(stored)
+      and stored.anglers == row.anglers
+      and stored.trip == row.trip
+      and survey.Hours.from_float(row.hours, :half_even) == survey.Hours(stored.hours)
+  }
+
   anglers = PartySize.of(row.anglers) else fail Refusal { reason: "anglers: must be at least 1" }
   rounded_hours = survey.Hours.from_float(row.hours, :half_even)
     else fail Refusal { reason: "hours: is out of range" }
@@ -217,6 +244,11 @@ fn Intake.add_interview(edit self, row: InterviewRow) {
   }
 
   worked.interviews[id] = Interview { anglers, hours, trip: row.trip }
+}
+
+spec fn stored_interview(lakes: Map<Text, Lake>, row: InterviewRow) -> Interview? {
+  worked = try stored_shift(lakes, row.lake, row.date, row.shift)
+  worked.interviews.get(unicode.name_key(row.interview))
 }
 
 data CatchRow { lake: Name, date: Date, interview: Name, species: Name, kept: u32, released: u32 }
