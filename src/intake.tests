@@ -89,6 +89,24 @@ test "a day's probabilities add up to 1, give or take rounding" {
     == ["shifts.csv: the probabilities for Mirror on 2026-06 weekends add up to 0.9, not 1"]
 }
 
+test "every lake's probabilities must add up to between 0.99 and 1.01" {
+  lakes = valid.lakes + "Long,2026-06-06,2026-06-07\n"
+  rows =
+    shifts_header + ",,,AM,06:00,14:00,0.5\nMirror,,,PM,14:00,22:00,0.5\nLong,,,PM,14:00,22:00,"
+  expect mistakes(Files { ..valid, lakes, shifts: rows + each("0.49", "0.51") }).is_empty()
+
+  (chance, total) = each(("0.489999", "0.989999"), ("0.510001", "1.010001"))
+  expect mistakes(Files { ..valid, lakes, shifts: rows + chance })
+    == ["shifts.csv: the probabilities for Long on 2026-06 weekends add up to {total}, not 1"]
+}
+
+test "shifts and holidays outside the season are allowed, and change nothing" {
+  rows = shifts_header + ",,,AM,06:00,14:00,0.4\n,,,PM,14:00,22:00,0.6\n,7,,Day,06:00,22:00,1\n"
+  holidays = "date\n2026-05-25\n2026-07-03\n2026-07-03\n"
+  expect export.to_csv(read_survey(Files { ..interviewed, shifts: rows, holidays }))
+    == export.to_csv(read_survey(interviewed))
+}
+
 const counts_header = "lake,date,shift,time,anglers\n"
 
 test "counts go to their own day's group, in any order" {
@@ -112,6 +130,8 @@ test "every mistake in counts.csv is named" {
     Mirror,2026-06-01,PM,02:30,2
     Mirror,2026-06-01,AM,08:00,-1
     Mirror,2026-06-01,AM,09:00,
+    Mirror,2026-05-31,AM,07:00,2
+    Long,2026-06-01,AM,07:00,2
     """
   expect mistakes(Files { ..valid, counts }) == [
     "counts.csv:3: that shift already has a count at 07:00",
@@ -120,6 +140,8 @@ test "every mistake in counts.csv is named" {
     "counts.csv:6: 02:30 is outside PM, 14:00 to 22:00",
     "counts.csv:7: anglers: must be from 0 to 4294967295",
     "counts.csv:8: anglers: is empty, but must be a whole number",
+    "counts.csv:9: 2026-05-31 is outside the season at Mirror",
+    "counts.csv:10: Long isn't in lakes.csv",
   ]
 }
 
@@ -160,6 +182,28 @@ test "a catch joins its own day's interview, and a species has one spelling" {
   expect weekdays.interviews().map(interview => interview.catches.map(fish => fish.kept))
     == [[], [2], [0]]
   expect weekdays.interviews().map(interview => interview.has_no_catch()) == [true, false, false]
+}
+
+test "names match whatever their case, in every file" {
+  files = Files {
+    ..valid,
+    lakes: "lake,first_day,last_day\nÉtang,2026-06-01,2026-06-30\n",
+    shifts: shifts_header + "ÉTANG,,,Journée,06:00,22:00,1\n",
+    counts: counts_header + "étang,2026-06-01,journée,07:00,2\n",
+    interviews: interviews_header + "ÉTANG,2026-06-01,JOURNÉE,Ab,1,2,finished\n",
+    catches: catches_header + "étang,2026-06-01,aB,Doré,3,0\n",
+  }
+
+  expect export.to_csv(read_survey(files)).contains("Étang,season,,,kept,Doré,partial,1056.00,")
+  interviews = files.interviews + "Étang,2026-06-01,Journée,AB,1,2,finished\n"
+  expect mistakes(Files { ..files, interviews })
+    == ["interviews.csv:3: Étang already has an interview AB on 2026-06-01"]
+}
+
+test "hours are rounded to four places" {
+  interviews = interviews_header + "Mirror,2026-06-01,AM,1,1,1.66666,finished\n"
+  weekdays = read_survey(Files { ..interviewed, interviews })[0].groups.values()[0]
+  expect weekdays.interviews()[0].hours == 1.6667
 }
 
 test "every mistake in interviews.csv is named" {
