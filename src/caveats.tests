@@ -26,3 +26,24 @@ test "anglers whom the counts missed are named" {
   expect for_lake(june_lake(["01,AM,07:00,0"], ["01,AM,a,1,2,finished"]))
     .has("2026-06 weekdays: 1 shift had interviews but counted nobody, and added no hours or fish.")
 }
+
+test "a shift is named for borrowing a rate only if it had anglers and under an hour of interviews" {
+  counts: [Str] = ["01,AM,07:00,1", "02,AM,07:00,2", "03,AM,07:00,0"]
+  borrowed: List<Text> = [
+    "2026-06 weekdays: 1 shift had too little interviewing, and used the group's catch rate.",
+  ]
+  (trip, expected) = each(
+    ("1,finished", List<Text>()),
+    ("0.5,unfinished", List<Text>()),
+    ("0.9999,finished", borrowed),
+    ("0.4999,unfinished", borrowed),
+  )
+  expect for_lake(june_lake(counts, ["01,AM,a,1,2,finished", "02,AM,a,1,{trip}"]))
+      .filter(line => line.contains("weekdays"))
+    == expected
+}
+
+test "days that differ only a little aren't said to agree" {
+  lake = june_lake(["06,Dawn,06:00,1", "07,Dawn,06:00,2"], shifts: ["Dawn,06:00,06:01,1"])
+  expect not for_lake(lake).any(line => line.contains("same hours"))
+}

@@ -26,6 +26,17 @@ test "a single day never shows zero error, even if nobody was fishing" {
   expect plain_lines(lake).has("* {zero_error_note}")
 }
 
+test "the summary warns of an error of zero only if it shows one" {
+  weekend: [Str] = ["06,AM,07:00,1", "07,AM,07:00,1"]
+  expect text([june_lake(weekend, ["06,AM,a,1,2,finished", "07,AM,a,1,2,finished"])], false)
+    .contains(zero_error_note)
+
+  // The weekend's days agree, but a single weekday leaves the season's error unknown.
+  lake = june_lake(["01,AM,07:00,1", "06,AM,07:00,1", "07,AM,07:00,1"], ["01,AM,a,1,2,finished"])
+  expect not text([lake], shows_groups: false).contains(zero_error_note)
+  expect text([lake], shows_groups: true).contains(zero_error_note)
+}
+
 // The cells of each row of the table that has this title.
 fn table_in(report: Str, title: Str) -> List<List<Text>> {
   block = report.split_text("\n\n").first_where(part => part.starts_with("{title}  "))
@@ -92,6 +103,10 @@ test "every table matches the model, and each gap has its note" (seed: u32) {
   lakes = intake.read_survey(survey.files())
   for number, site in survey.sites {
     report = text([lakes[number]], shows_groups: true)
+    holidays = site.first_day.through(site.last_day).filter(date => survey.holidays.has(date))
+    listed = if holidays.is_empty() { "none" } else { holidays.map(date => "{date}").join(", ") }
+    expect report.lines()[1] == "Holidays counted as weekend days: {listed}"
+
     expect_totals(table_in(report, "Season"), site, site.strata)
     samples = table_in(report, "Group")
     expect samples.size == site.strata.size

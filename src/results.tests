@@ -42,6 +42,33 @@ test "every figure matches the model" (seed: u32) {
   }
 }
 
+data Party { others: u8, minutes: u8, is_finished: Bool }
+
+test "an interview with no catch never raises any figure, and leaves hours alone" (
+  seed: u32,
+  choice: u16,
+  unlucky: Party,
+) {
+  var survey = draws.survey(seed)
+  before = figures(intake.read_survey(survey.files())[0])
+  edit stratum =
+    survey.sites[0].strata.first_where(found => not found.visits.is_empty()) else return
+  edit visit = stratum.visits[Int(choice) % stratum.visits.size]
+  visit.parties.push(draws.Party {
+    anglers: 1 + Int(unlucky.others),
+    hours: (1.0 + F64(unlucky.minutes)) / 60.0,
+    is_finished: unlucky.is_finished,
+    hauls: [],
+  })
+
+  after = figures(intake.read_survey(survey.files())[0])
+  expect after[0] == before[0]
+  for position, found in after {
+    value = found.season.value else panic("there's an interview")
+    expect value <= (before[position].season.value else 0.0) * (1.0 + 1e-12)
+  }
+}
+
 test "the random surveys have every kind of season" {
   seasons = List
     .filled_by(40, seed => draws.survey(u32(seed)))
