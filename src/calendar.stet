@@ -42,8 +42,6 @@ pub fn Season.groups(self) -> Map<GroupKey, List<Date>> {
   dates = @first_day.through(@last_day)
   groups = dates.group_by(date => @group_of(date))
   proof sum_by_groups(dates, date => @group_of(date), groups, _ => 1)
-  prove dates.sum(_ => 1) == dates.size
-  prove every entry in groups.entry_list() { entry.value.sum(_ => 1) == entry.value.size }
   groups
 }
 

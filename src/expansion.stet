@@ -32,6 +32,8 @@ pub fn fish_caught(group: Group, target: Target) -> Estimate {
   }
 
   days = group.sampled_days.map((_, day) => day_catch(group, day, target))
+
+  // With interviews on two days, some remain whichever day is left out.
   spec interviewed_days = days.count(day => day.interviews.effort > 0)
   prove interviewed_days == group.sampled_days.values().count(day => has_interviews(day))
   prove every day in days { day.interviews.effort >= 0 }
@@ -39,8 +41,6 @@ pub fn fish_caught(group: Group, target: Target) -> Estimate {
     if interviewed_days >= 2 {
       (days[..left_out] + days[left_out + 1..]).sum(day => day.interviews.effort) > 0
     }
-  } by {
-    effort_remains(days, left_out)
   }
 
   jackknife(days, kept => F64(group.dates.size) * try mean_daily_catch(kept))
@@ -73,17 +73,6 @@ spec fn shift_effort(worked: WorkedShift) -> Int {
   claim result >= 0 and (result > 0) == not worked.interviews.is_empty()
 
   worked.interviews.values().sum(interview => effort_of(interview))
-}
-
-// With interviews on two days, some are left whichever day is left out.
-proof fn effort_remains(days: [DayCatch], left_out: Int) {
-  require 0 <= left_out < days.size, every day in days { day.interviews.effort >= 0 }
-  require days.count(day => day.interviews.effort > 0) >= 2
-  claim (days[..left_out] + days[left_out + 1..]).sum(day => day.interviews.effort) > 0
-
-  kept = days[..left_out] + days[left_out + 1..]
-  prove kept.count(day => day.interviews.effort > 0) >= 1
-  prove every day in kept { day.interviews.effort >= 0 }
 }
 
 // A sampled day, expanded to all of its shifts. Its catch is `fish`, plus `borrowing_hours` of

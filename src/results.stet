@@ -24,12 +24,8 @@ pub fn figures(lake: Lake) -> List<Figure> {
   species = lake.species.keys().sorted_by(name => unicode.name_key(name))
   var quantities: List<Quantity> = [:hours]
   for done, fate in Fate.all {
-    invariant quantities.has(:hours)
-    invariant every earlier in Fate.all[..done] { lists_catch(quantities, earlier, species) }
-
     quantities.push(:fish(Target { fate, species: none }))
     for named, name in species {
-      invariant quantities.has(:hours)
       invariant every earlier in Fate.all[..done] { lists_catch(quantities, earlier, species) }
       invariant lists_catch(quantities, fate, species[..named])
 
@@ -37,7 +33,6 @@ pub fn figures(lake: Lake) -> List<Figure> {
     }
   }
 
-  prove every name in lake.species.keys() { species.has(name) }
   prove every fate: Fate { lists_catch(quantities, fate, species) }
   found = quantities.map(quantity => figure(lake, quantity))
   prove found.map(one => one.quantity) == quantities
@@ -103,11 +98,6 @@ proof fn shares_add_up(parts: [Part], groups: [Group], quantity: Quantity, sum: 
   prove parts.sum(part => part.days) == groups.sum(group => group.dates.size)
   prove parts.sum(part => if part.estimate is :unestimated { 0 } else { part.days })
     == groups.sum(group => if has_data(group, quantity) { group.dates.size } else { 0 })
-  prove parts.all(part => part.estimate is :unestimated)
-    == not groups.any(group => has_data(group, quantity))
-  prove if groups.any(group => has_data(group, quantity) and group.sampled_days.size == 1) {
-    parts.any(part => part.estimate is :error_unknown(_))
-  }
 }
 
 pub spec fn is_honest_figure(found: Figure, lake: Lake) -> Bool {
