@@ -145,6 +145,17 @@ test "every mistake in counts.csv is named" {
   ]
 }
 
+test "ditto marks in an ignored column don't swallow the rows between them" {
+  counts = """
+    lake,date,shift,time,anglers,weather
+    Mirror,2026-06-01,AM,07:00,2,calm
+    Mirror,2026-06-02,AM,07:00,3,"
+    Mirror,2026-06-03,AM,07:00,40,"
+    """
+  expect mistakes(Files { ..valid, counts })
+    == ["counts.csv:3: a quote takes in the rows below it, up to the next quote"]
+}
+
 test "a count at midnight can't be entered twice, as 24:00 and as 00:00" {
   counts = counts_header + "Mirror,2026-06-01,Long,24:00,2\nMirror,2026-06-01,Long,00:00,2\n"
   times = each("22:00,04:00", "18:00,24:00", "18:00,00:00", "00:00,06:00", "24:00,06:00")
