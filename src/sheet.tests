@@ -1,0 +1,49 @@
+import random { Rng }
+import ./draws
+import ./export
+import ./intake { Files }
+
+// Notes as a spreadsheet saves them, and as people type them into a text file.
+const saved_notes: [Str] = ["", "calm", `"wet, cold"`, `"a 14"" pike"`, "\"two\r\nlines\""]
+const typed_notes: [Str] = ["", "", `"`, `"`, `"big one`, `14"`]
+
+// Adds a column of notes to one of the files, and fills in a few of its cells.
+fn with_notes(take files: Files, notes: [Str], seed: u32) -> Files {
+  var rng = random.new(seed)
+  match rng.below(6) {
+    0 => files.lakes = with_column(files.lakes, notes, edit rng)
+    1 => files.holidays = with_column(files.holidays else panic("it's drawn"), notes, edit rng)
+    2 => files.shifts = with_column(files.shifts, notes, edit rng)
+    3 => files.counts = with_column(files.counts, notes, edit rng)
+    4 => files.interviews = with_column(files.interviews, notes, edit rng)
+    else => files.catches = with_column(files.catches, notes, edit rng)
+  }
+
+  files
+}
+
+fn with_column(text: Str, notes: [Str], edit rng: Rng) -> Text {
+  var rows = text.lines().map(line => line.split(',').map(cell => "{cell}"))
+  column = rng.below(rows[0].size + 1)
+  for edit row in rows { row.insert(column, "") }
+  for _ in 0..2 + rng.below(3) {
+    rows[rng.below(rows.size)][column] = notes[rng.below(notes.size)]
+  }
+
+  rows.map(row => row.join(",")).join("\n")
+}
+
+fn report_of(files: Files) -> Text { export.to_csv(intake.read_survey(files)) }
+
+test "notes that a spreadsheet saved are accepted, and change no figure" (seed: u32) {
+  files = draws.survey(seed).files()
+  expect report_of(with_notes(files, saved_notes, seed)) == report_of(files)
+}
+
+test "whatever is typed in an ignored column, the survey is refused or no figure changes" (
+  seed: u32,
+) {
+  files = draws.survey(seed).files()
+  found = report_of(with_notes(files, typed_notes, seed)) catch _ { return }
+  expect found == report_of(files)
+}
