@@ -23,6 +23,8 @@
 - A shift that ends before it starts runs past midnight. Its counts and interviews have the date on which it started. Counts at 24:00 and 00:00 are the same count, unless the shift lasts all day.
 - A day's probabilities may add up to anything from 0.99 to 1.01, and are scaled to 1. They're rounded to six places, and hours to four.
 - These rows are refused: a count outside its season or its shift, an interview in a shift with no count, a catch with no interview, an interview with no anglers or no hours, and a second row for the same lake, shift, count, interview or catch.
+- A quoted cell may have several lines, but its row is refused if two of them have the commas of a whole row, as happens between two ditto marks.
+- No two columns of a file may have the same name, even if they're ignored.
 - Mistakes are listed for one file at a time, and a row that isn't valid CSV ends that list.
 - A group in which nobody was counted has a catch of zero, even with no interviews.
 - Two or more sampled days that agree exactly give an error of zero, and the text report warns of it.

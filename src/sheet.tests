@@ -47,3 +47,13 @@ test "whatever is typed in an ignored column, the survey is refused or no figure
   found = report_of(with_notes(files, typed_notes, seed)) catch _ { return }
   expect found == report_of(files)
 }
+
+test "a quote in the header can't take in a row" {
+  files = Files { ..draws.survey(0).files(), holidays: "date,\"\n2028-01-03,\"\n" }
+  expect intake.read_survey(files) fails Mistakes { messages: [stray_quote("holidays.csv", 1)] }
+}
+
+test "a note of several lines is a mistake only if two of them could be rows" {
+  expect not hides_rows(["Mirror", "3", "wet, cold, windy\nthen calm, dry"])
+  expect hides_rows(["Mirror", "3", "wet\n\nMirror,4,"])
+}
