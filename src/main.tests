@@ -74,3 +74,16 @@ test "a holidays.csv that can't be read isn't taken for a missing one" with scen
     expect found.exit_code == 2 and found.stdout == "" and found.stderr.contains("holidays.csv")
   })
 }
+
+test "a holidays.csv that's named in capitals isn't passed over" with scenarios {
+  with_sample(() => {
+    for (name, contents) in sample {
+      write_file("other/{name.replace("holidays", "Holidays")}", contents)
+    }
+
+    expect run_command("other") == CommandResult {
+      exit_code: 2,
+      stderr: "creel: \"other/holidays.csv\": no such file or folder\n",
+    }
+  })
+}
