@@ -33,3 +33,25 @@ fi
 
 expect_exit 0 "$PROGRAM" --help
 expect_text out usage
+
+# Whichever file is there but can't be read by its name, there's no report that leaves it out.
+for path in "$tests"/../sample/*.csv; do
+  name=$(basename "$path")
+  for mishap in capitals broken_link folder; do
+    rm -rf survey
+    cp -R "$tests/../sample" survey
+    chmod -R u+w survey
+    mv "survey/$name" moved
+    case $mishap in
+      capitals) mv moved "survey/$(echo "$name" | tr a-z A-Z)" ;;
+      broken_link) ln -s gone.csv "survey/$name" ;;
+      folder) mkdir "survey/$name" ;;
+    esac
+
+    if [ -f "survey/$name" ]; then continue; fi  # This disk ignores case.
+    echo "$name: $mishap"
+    expect_exit 2 "$PROGRAM" survey
+    expect_text err "$name"
+    test ! -s out
+  done
+done
