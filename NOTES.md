@@ -18,6 +18,7 @@
 ## Other rules
 - Names of lakes, shifts, interviews and species match whatever their case. A species is reported as it was first spelled, and only at lakes where catches.csv names it.
 - A lake has one season, and the holidays apply to every lake.
+- A holidays.csv that's a broken link, or is named in capitals on a disk where case matters, stops the run as any unreadable file does.
 - A holiday or a row of shifts.csv that matches no day of a season is allowed and has no effect, and so is a repeated holiday.
 - A day's shifts can't overlap, and hours that are in no shift aren't estimated. Every row of shifts.csv that matches a group applies to it, and none overrides another.
 - A shift that ends before it starts runs past midnight. Its counts and interviews have the date on which it started. Counts at 24:00 and 00:00 are the same count, unless the shift lasts all day.

@@ -22,7 +22,7 @@ Options is cli.Cli { folder as "FOLDER", format as "--format" }
 fn read_files(folder: Path) -> intake.Files {
   intake.Files {
     lakes: io.read_text("{folder}/lakes.csv"),
-    holidays: read_if_present("{folder}/holidays.csv"),
+    holidays: read_if_present(folder, "holidays.csv"),
     shifts: io.read_text("{folder}/shifts.csv"),
     counts: io.read_text("{folder}/counts.csv"),
     interviews: io.read_text("{folder}/interviews.csv"),
@@ -30,8 +30,10 @@ fn read_files(folder: Path) -> intake.Files {
   }
 }
 
-fn read_if_present(path: Path) -> Text? {
-  io.read_text(path) catch io.Error { reason: :missing, .. } { return none }
+// A broken link, or a name in other capitals, is a file that can't be read and not an absent one.
+fn read_if_present(folder: Path, name: Str) -> Text? {
+  if not io.list_names(folder).any(listed => listed.equals_no_case_ascii(name)) { return none }
+  io.read_text("{folder}/{name}")
 }
 
 fn main() -> u8 {
