@@ -79,3 +79,32 @@ test "the random surveys have every kind of season" {
   expect seasons.any(season => season.value is not none and season.days_covered < season.days)
   expect seasons.any(season => season.degrees_of_freedom > 2 and season.days_covered == season.days)
 }
+
+// Friday's night runs to 08:00, and Saturday's day starts at 04:00.
+const friday_and_saturday = intake.Files {
+  lakes: "lake,first_day,last_day\nMirror,2026-06-05,2026-06-06\n",
+  holidays: none,
+  shifts: """
+    day_type,shift,start,end,probability
+    weekday,Day,08:00,20:00,0.5
+    weekday,Night,20:00,08:00,0.5
+    weekend,Day,04:00,16:00,0.5
+    weekend,Night,16:00,04:00,0.5
+    """,
+  counts: """
+    lake,date,shift,time,anglers
+    Mirror,2026-06-05,Day,12:00,10
+    Mirror,2026-06-05,Night,23:00,10
+    Mirror,2026-06-06,Day,12:00,10
+    Mirror,2026-06-06,Night,23:00,10
+    """,
+  interviews: "lake,date,shift,interview,anglers,hours,trip\n",
+  catches: "lake,date,interview,species,kept,released\n",
+}
+
+test "a night that runs into another group's morning isn't counted twice" {
+  hours = figures(intake.read_survey(friday_and_saturday)[0])[0]
+
+  // There are 44 hours from 08:00 on Friday to 04:00 on Sunday.
+  expect hours.season.value == 440.0
+}
