@@ -11,7 +11,7 @@ pub data Stratum {
   year: Int,
   month: Int,
   day_type: Text,
-  days: Int,
+  dates: List<Date>,
   slots: List<Slot>,
   visits: List<Visit>,
 }
@@ -67,14 +67,7 @@ fn draw_strata(edit rng: Rng, season: [Date], holidays: [Date]) -> List<Stratum>
       }
 
       first = month[0]
-      strata.push(Stratum {
-        year: first.year,
-        month: first.month,
-        day_type,
-        days: dates.size,
-        slots,
-        visits,
-      })
+      strata.push(Stratum { year: first.year, month: first.month, day_type, dates, slots, visits })
     }
   }
 

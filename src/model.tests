@@ -69,7 +69,7 @@ fn total(stratum: Stratum, visits: [Visit], measure: Measure) -> F64? {
     sum += hours * (1.0 - trust) * rate(everyone, measure)
   }
 
-  F64(stratum.days) * sum / F64(sampled_days(visits))
+  F64(stratum.dates.size) * sum / F64(sampled_days(visits))
 }
 
 fn sampled_days(visits: [Visit]) -> Int { Set.of(visits.map(visit => visit.date)).size }
@@ -86,12 +86,12 @@ fn variance(stratum: Stratum, measure: Measure) -> F64? {
 
 // Pass one group for its own answer, or all of a lake's for the season's.
 pub fn answer(strata: [Stratum], measure: Measure) -> Answer {
-  var found = Answer { days: strata.sum(stratum => stratum.days), days_covered: 0 }
+  var found = Answer { days: strata.sum(stratum => stratum.dates.size), days_covered: 0 }
   var variances = 0.0, spread = 0.0, is_error_known = true
   for stratum in strata {
     value = total(stratum, stratum.visits, measure) else continue
     found.value = (found.value else 0.0) + value
-    found.days_covered += stratum.days
+    found.days_covered += stratum.dates.size
     if variance(stratum, measure) is some(part) {
       variances += part
       spread += part * part / F64(sampled_days(stratum.visits) - 1)

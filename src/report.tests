@@ -88,7 +88,7 @@ fn expect_totals(rows: [List<Text>], site: Site, strata: [Stratum]) {
 fn expect_samples(cells: [Text], stratum: Stratum) {
   parties = stratum.visits.flat_map(visit => visit.parties)
   expect cells[1..6].map(cell => cell.to_int() else panic("it's a count")) == [
-    stratum.days,
+    stratum.dates.size,
     Set.of(stratum.visits.map(visit => visit.date)).size,
     stratum.visits.sum(visit => visit.counts.size),
     parties.size,

@@ -108,3 +108,38 @@ test "a night that runs into another group's morning isn't counted twice" {
   // There are 44 hours from 08:00 on Friday to 04:00 on Sunday.
   expect hours.season.value == 440.0
 }
+
+// Lays every day's shifts out on the calendar, and counts the minutes that are in any of them.
+fn minutes_in_shifts(site: draws.Site) -> Int {
+  var is_in_shift = List.filled(1440 * (site.first_day.through(site.last_day).size + 1), false)
+  for stratum in site.strata {
+    for date in stratum.dates {
+      midnight = 1440 * (date.day_number() - site.first_day.day_number())
+      for slot in stratum.slots {
+        for minute in 0..slot.minutes { is_in_shift[midnight + slot.start + minute] = true }
+      }
+    }
+  }
+
+  is_in_shift.count(is_in => is_in)
+}
+
+test "an angler who never leaves is credited with each minute that's in a shift, once" (seed: u32) {
+  hauls: List<draws.Haul> = [draws.Haul { species: "pike", kept: 2, released: 0 }]
+  party = draws.Party { anglers: 1, hours: 1.0, is_finished: true, hauls }
+  var survey = draws.survey(seed)
+  for edit site in survey.sites {
+    for edit stratum in site.strata {
+      date = stratum.dates[0]
+      stratum.visits =
+        stratum.slots.map(slot => draws.Visit { date, slot, counts: [1], parties: [party] })
+    }
+  }
+
+  for number, lake in intake.read_survey(survey.files()) {
+    hours = F64(minutes_in_shifts(survey.sites[number])) / 60.0
+    found = figures(lake)
+    expect agrees(found[0].season.value, hours, 0.0)
+    expect agrees(found[1].season.value, 2.0 * hours, 0.0)
+  }
+}
