@@ -5,6 +5,7 @@
 - **What does it mean for an interview to "count toward effort"?** Hours fished are expanded from the counts, as is usual in a roving survey, and adding the interviews' hours would count those anglers twice. So we take it to mean that the interview's hours are always in the fishing time that catch is divided by. An interview in a shift whose counts were all zero adds no hours fished, and the report points it out.
 - **Should very short unfinished trips be dropped?** Many departments drop those under half an hour, but that would drop interviews with no catch. We keep them, with less weight.
 - **What error should a group with one sampled day have?** We say that it's unknown, and that the season's error is "at least" that of the other groups. We don't borrow a variance from another month.
+- **What if a night shift ends after the next day's first shift starts?** That can happen where the next day is in another group, as on a Friday night. We leave the shared time to the next day, shorten the night to match and say so in the text report. That takes the night's last hours to be as busy as the rest of it. We could refuse such shifts, but that would rule out a schedule that follows the sunrise.
 - **What are the types of day?** We use two: weekdays, and weekends together with holidays.
 
 ## Rules that must always hold
@@ -14,6 +15,7 @@
 4. A group with a single sampled day never claims zero error, and nor does a total that includes it.
 5. A shift that is seldom drawn, or a long trip that is often met, doesn't tilt the totals.
 6. No row of the survey is silently dropped or counted twice. A row that can't be used stops the report, and is named.
+7. No hour of the season is estimated twice.
 
 ## Other rules
 - Names of lakes, shifts, interviews and species match whatever their case. A species is reported as it was first spelled, and only at lakes where catches.csv names it.

@@ -29,6 +29,12 @@ fn for_group(group: Group) -> List<Text> {
     lines.push("its sampled days gave the same hours, so its error is understated.")
   }
 
+  for _, shift in group.shifts {
+    if shift.overrun > 0.0 {
+      lines.push("{shift.name} runs into the next day's shifts, and leaves those hours to them.")
+    }
+  }
+
   if fish is :unestimated {
     lines.push("catch is unestimated, since nobody was interviewed. Catch totals leave it out.")
     return lines
@@ -51,9 +57,8 @@ fn for_shifts(group: Group) -> List<Text> {
     )
   }
 
-  missed = worked_shifts.count(
-    worked => expansion.shift_hours(worked) == 0.0 and not worked.interviews.is_empty()
-  )
+  missed =
+    worked_shifts.count(worked => not worked.has_anglers() and not worked.interviews.is_empty())
   if missed > 0 {
     lines.push(
       "{missed.with_noun("shift", "shifts")} had interviews but counted nobody, and added no hours or fish."

@@ -14,6 +14,7 @@ pub data Stratum {
   dates: List<Date>,
   slots: List<Slot>,
   visits: List<Visit>,
+  next_slots: List<Slot> = [],  // those of the day after each of its dates, all together
 }
 
 // `start` is in minutes since midnight.
@@ -71,7 +72,12 @@ fn draw_strata(edit rng: Rng, season: [Date], holidays: [Date]) -> List<Stratum>
     }
   }
 
-  strata
+  strata.map(stratum => Stratum {
+    ..stratum,
+    next_slots: stratum.dates.flat_map(date => {
+      strata.filter(next => next.dates.has(later(date, 1))).flat_map(next => next.slots)
+    }),
+  })
 }
 
 // Shifts start at any minute, may leave gaps, and have chances that add up to 99%, 100% or 101%.

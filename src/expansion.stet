@@ -114,7 +114,7 @@ fn day_catch(group: Group, day: SampledDay, target: Target) -> DayCatch {
     sum.fish += fished * interviews.fish / basis
     sum.borrowing_hours += fished * (basis - interviews.hours()) / basis
     sum.interviews = rates.pooled([sum.interviews, interviews])
-    if worked.counts.any((_, anglers) => anglers > 0) { sum.has_anglers = true }
+    if worked.has_anglers() { sum.has_anglers = true }
   }
 
   sum
@@ -134,8 +134,9 @@ fn mean_daily_catch(days: [DayCatch]) -> F64? {
   fish + borrowing_hours * try rates.pooled(days.map(day => day.interviews)).rate()
 }
 
-pub fn shift_hours(worked: WorkedShift) -> F64 {
-  mean(worked.counts.map((_, anglers) => F64(anglers))) * F64(worked.shift.minutes()) / 60.0
+fn shift_hours(worked: WorkedShift) -> F64 {
+  minutes = F64(worked.shift.minutes()) - worked.shift.overrun
+  mean(worked.counts.map((_, anglers) => F64(anglers))) * minutes / 60.0
 }
 
 // Takes what was seen in a day's worked shifts up to the whole day. For one shift that's 1 over its

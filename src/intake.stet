@@ -39,6 +39,9 @@ pub fn read_survey(files: Files) -> List<Lake> {
     row => intake.add_shift(row),
   )
   intake.check_probabilities()
+
+  // This comes before the counts, since a worked shift keeps a copy of its Shift.
+  for _, edit lake in intake.lakes { lake.record_overruns() }
   sheet.each_row<CountRow>("counts.csv", files.counts, [], row => intake.add_count(row))
   sheet.each_row<InterviewRow>(
     "interviews.csv",

@@ -1,6 +1,6 @@
 // A plain model of the method in README.md, which calls none of the code.
 import math { pi }
-import ./draws { Party, Site, Stratum, Visit }
+import ./draws { Party, Site, Slot, Stratum, Visit }
 
 // `name` is hours, kept or released. A blank `species` is all of them.
 pub data Measure { name: Text, species: Text = "" }
@@ -47,6 +47,13 @@ fn rate(parties: [Party], measure: Measure) -> F64 {
     / parties.sum(party => weight(party))
 }
 
+// A shift's mean length in hours, without the time that's in the next day's shifts.
+fn length(stratum: Stratum, slot: Slot) -> F64 {
+  ends_next_day_at = slot.start + slot.minutes - 1440
+  shared = stratum.next_slots.sum(next => (ends_next_day_at - next.start).clamp(0, next.minutes))
+  F64(slot.minutes * stratum.dates.size - shared) / F64(60 * stratum.dates.size)
+}
+
 // The total for a group, from some of its visits.
 fn total(stratum: Stratum, visits: [Visit], measure: Measure) -> F64? {
   if visits.is_empty() { return none }
@@ -56,13 +63,13 @@ fn total(stratum: Stratum, visits: [Visit], measure: Measure) -> F64? {
     worked = visits.filter(other => other.date == visit.date).sum(other => other.slot.percent)
     chance = F64(worked) / F64(stratum.slots.sum(slot => slot.percent))
     anglers = F64(visit.counts.sum()) / F64(visit.counts.size)
-    hours = anglers * (F64(visit.slot.minutes) / 60.0) / chance
+    hours = anglers * length(stratum, visit.slot) / chance
     if measure.name == "hours" {
       sum += hours
       continue
     }
 
-    if hours == 0.0 { continue }
+    if anglers == 0.0 { continue }
     if everyone.is_empty() { return none }
     trust = min(1.0, visit.parties.sum(party => weight(party)))
     if trust > 0.0 { sum += hours * trust * rate(visit.parties, measure) }

@@ -124,6 +124,10 @@ test "every table matches the model, and each gap has its note" (seed: u32) {
         == (sampled > 0 and fish.value is none)
       expect report.contains("* {title}: all of its interviews are from one day")
         == (sampled > 1 and fish.value is not none and fish.standard_error is none)
+      for slot in stratum.slots {
+        overruns = stratum.next_slots.any(next => slot.start + slot.minutes > 1440 + next.start)
+        expect report.contains("* {title}: {slot.name} runs into") == (sampled > 0 and overruns)
+      }
     }
 
     shows_zero = report.lines().any(line => line.words().list().join(" ").contains(" 0.0 ±"))

@@ -26,7 +26,13 @@ pub type Chance = Decimal(6)
 pub type Probability = Chance where 0 < it <= 1
 
 // A shift that ends before it starts runs past midnight.
-pub data Shift { name: Text, start: ClockTime, end: ClockTime, probability: Probability }
+pub data Shift {
+  name: Text,
+  start: ClockTime,
+  end: ClockTime,
+  probability: Probability,
+  overrun: F64 = 0.0,  // its minutes that are in the next day's shifts, on its group's average day
+}
 
 // Whether the shift takes in the minute that begins this long after midnight.
 spec fn covers(shift: Shift, minute: Int) -> Bool {
@@ -43,7 +49,7 @@ pub fn Shift.minutes(self) -> Int {
   claim 0 <= result <= 1440 and (@start.minute + result) % 1440 == @end.minute % 1440
   claim (result == 1440) == (@start.minute == 0 and @end.minute == 1440)
 
-  @end.minute - @start.minute + if @end.minute < @start.minute { minutes_per_day } else { 0 }
+  @end.minute - @start.minute + if @runs_past_midnight() { minutes_per_day } else { 0 }
 }
 
 // A count may be made just as its shift starts or ends.
@@ -67,6 +73,14 @@ pub fn Shift.overlaps(self, other: Shift) -> Bool {
   prove if @minutes() > 0 { covers(self, own_first) }
   prove if other.minutes() > 0 { covers(other, other_first) }
   @minutes_until(other.start) < @minutes() or other.minutes_until(@start) < other.minutes()
+}
+
+pub fn Shift.runs_past_midnight(self) -> Bool { @end.minute < @start.minute }
+
+// How many of its minutes are also in this shift of the next day.
+pub fn Shift.minutes_run_into(self, next: Shift) -> Int {
+  next_start = minutes_per_day + next.start.minute
+  max(0, min(@start.minute + @minutes(), next_start + next.minutes()) - next_start)
 }
 
 fn Shift.minutes_until(self, moment: ClockTime) -> Int {

@@ -21,6 +21,14 @@ test "a shift may run past midnight, or all day" {
   expect shift("00:00", "24:00").minutes() == 1440
 }
 
+test "a shift runs into only the part of the next day's that it reaches" {
+  night = shift(each("22:00", "24:00"), "06:00")
+  expect night.minutes_run_into(shift("04:30", "12:00")) == 90
+  expect night.minutes_run_into(shift("00:00", "02:00")) == 120
+  expect night.minutes_run_into(shift(each("06:00", "22:00", "24:00"), "05:00")) == 0
+  expect shift("00:00", "24:00").minutes_run_into(shift("00:00", "24:00")) == 0
+}
+
 type Hour = Int where 0 <= it < 24
 
 fn hours_in(start: Int, end: Int) -> Set<Int> {

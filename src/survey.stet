@@ -58,6 +58,8 @@ pub data WorkedShift {
   interviews: Map<Text, Interview> = Map(),  // by the `unicode.name_key` of their ids
 }
 
+pub fn WorkedShift.has_anglers(self) -> Bool { @counts.any((_, anglers) => anglers > 0) }
+
 pub type Hours = Decimal(4)
 pub type TripHours = Hours where it > 0
 pub type PartySize = u32 where it >= 1
@@ -89,6 +91,34 @@ pub fn Lake.new(name: Str, take season: Season) -> Lake {
   prove groups.values().map(group => group.dates.size) == calendar.map(entry => entry.value.size)
   prove groups.values().sum(group => group.dates.size) == calendar.sum(entry => entry.value.size)
   Lake { name, season, groups }
+}
+
+// The next day may be in a group whose shifts start before this group's night has ended. The
+// minutes that they share are left to that day, or they'd be estimated twice.
+pub fn Lake.record_overruns(edit self) {
+  for key in @groups.keys() {
+    group = @groups.get(key) else panic("it's one of the lake's keys")
+    shifts = Map.of_pairs(group.shifts.map((name, shift) => {
+      (name, Shift { ..shift, overrun: @mean_overrun(shift, group.dates) })
+    }))
+
+    edit changed = @group(key) else panic("it's one of the lake's keys")
+    changed.shifts = shifts
+  }
+}
+
+fn Lake.mean_overrun(self, shift: Shift, dates: [Date]) -> F64 {
+  if not shift.runs_past_midnight() { return 0.0 }
+
+  var minutes = 0
+  for date in dates {
+    if date == @season.last_day { continue }
+    next_day = date.plus_days(1) else panic("the season has a later day")
+    next = @groups.get(@season.group_of(next_day)) else panic("every day of the season has a group")
+    for _, other in next.shifts { minutes += shift.minutes_run_into(other) }
+  }
+
+  F64(minutes) / F64(dates.size)
 }
 
 pub fn Group.worked_shifts(self) -> List<read WorkedShift> {
