@@ -53,7 +53,7 @@ fn row(lake: Lake, group: GroupKey?, quantity: Quantity, sum: Total) -> List<Tex
 }
 
 fn total_cells(sum: Total) -> List<Text> {
-  claim result.size == 7
+  claim result.size == 7 and result[5] == "{sum.days}" and result[6] == "{sum.days_covered}"
   claim if sum.value is some(value) {
     result[0] == (if sum.days_covered == sum.days { "complete" } else { "partial" })
       and result[1] == number(value)
@@ -62,7 +62,12 @@ fn total_cells(sum: Total) -> List<Text> {
   }
 
   // An error that wasn't measured has no number, and nor does its margin.
-  claim if sum.error is not :measured(_, _) { result[2] == "" and result[3] == "" }
+  claim if sum.error is :measured(error, margin) {
+    result[2] == number(error) and result[3] == number(margin)
+  } else {
+    result[2] == "" and result[3] == ""
+  }
+
   claim if sum.error is :at_least(bound) { result[4] == number(bound) } else { result[4] == "" }
 
   days: List<Text> = ["{sum.days}", "{sum.days_covered}"]

@@ -37,8 +37,11 @@ fn read_if_present(folder: Path, name: Str) -> Text? {
 }
 
 fn main() -> u8 {
-  // A survey with a mistake gets no report.
+  // A survey with a mistake gets no report, and exits with 1.
   claim before io.with_stdout(_) { intake.read_survey returned _ }
+  claim if intake.read_survey failed _ {
+    result == 1 and io.printed() is some(out) and out.is_empty()
+  }
 
   // After reading a survey, it exits with 0 only if it printed a whole report of it, and no more.
   claim if result == 0 {

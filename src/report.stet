@@ -65,6 +65,11 @@ fn heading(lake: Lake) -> Text {
 
 // With no group, the totals are the season's.
 fn totals_table(group: GroupKey?, totals: [(Quantity, Total)]) -> Text {
+  // Each total has a row, which shows that total.
+  claim before table_of(_, rows) {
+    rows == totals.map(((quantity, sum)) => total_row(quantity, sum))
+  }
+
   title = group.map(key => key.label()) else "Season"
   rows = totals.map(((quantity, sum)) => total_row(quantity, sum))
   table_of([title, "Estimate", "Std. error", "95% margin", "Days covered"], rows)
@@ -117,6 +122,8 @@ fn label(quantity: Quantity) -> Text {
 
 fn coverage(sum: Total) -> Text {
   claim result.starts_with("all ") == (sum.days_covered == sum.days)
+  claim if 0 < sum.days_covered < sum.days { result.starts_with("only {sum.days_covered} of ") }
+  claim if 0 == sum.days_covered < sum.days { result.starts_with("none of ") }
 
   if sum.days_covered == sum.days { return "all {sum.days}" }
   if sum.days_covered == 0 { "none of {sum.days}" } else { "only {sum.days_covered} of {sum.days}" }

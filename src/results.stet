@@ -20,6 +20,7 @@ pub fn figures(lake: Lake) -> List<Figure> {
   claim listed.has(:hours) and every fate: Fate { lists_catch(listed, fate, lake.species.keys()) }
 
   claim every found in result { is_honest_figure(found, lake) }
+  claim every found in result { has_own_estimates(found, lake) }
 
   species = lake.species.keys().sorted_by(name => unicode.name_key(name))
   var quantities: List<Quantity> = [:hours]
@@ -46,14 +47,7 @@ spec fn lists_catch(quantities: [Quantity], fate: Fate, species: [Text]) -> Bool
 
 fn figure(lake: Lake, take quantity: Quantity) -> Figure {
   claim result.quantity == old quantity and is_honest_figure(result, lake)
-
-  // The season adds up each group's estimate, once.
-  claim if result.season.value is some(value) {
-    identical(
-      value,
-      lake.groups.values().filter_map(group => estimate_of(group, result.quantity).value()).sum(),
-    )
-  }
+  claim has_own_estimates(result, lake)
 
   parts = lake.groups.map((_, group) => Part {
     days: group.dates.size,
@@ -81,6 +75,21 @@ fn figure(lake: Lake, take quantity: Quantity) -> Figure {
     groups.filter_map(group => estimate_of(group, quantity).value()),
   )
   Figure { quantity, season, by_group }
+}
+
+// The season adds up each group's estimate, once, and each group shows its own.
+spec fn has_own_estimates(found: Figure, lake: Lake) -> Bool {
+  groups = lake.groups.values()
+  is_sum_of(found.season, groups, found.quantity)
+    and found.by_group.size == groups.size
+    and every position, group in groups {
+      is_sum_of(found.by_group[position], [group], found.quantity)
+    }
+}
+
+spec fn is_sum_of(sum: Total, groups: [Group], quantity: Quantity) -> Bool {
+  value = sum.value else return true
+  identical(value, groups.filter_map(group => estimate_of(group, quantity).value()).sum())
 }
 
 spec fn is_share(part: Part, group: Group, quantity: Quantity) -> Bool {
