@@ -1,6 +1,7 @@
 # Notes
 
 ## Open questions about the spec
+- **Do fish bite much better at some times of day?** An interview's fish all go to the shift that it's in, even those caught in an earlier one. If fish bite three times as fast before 14:00, unfinished trips put a simulated fishery's catch about 20% high. The files don't say when a fish was caught. Clerks could record only the hours and fish since their shift began, which would need no change here.
 - **Do any clerks interview only anglers who have finished?** A shift's hours all get the rate of the trips that ended in it. If trips span shifts, and the long ones catch faster, that comes out low: by 4% to 7% in a simulated fishery, and by about 2% or less once unfinished trips are asked too. Pooling a group's rates might cure it, but would change every catch figure, so we keep a rate for each shift.
 - **What does it mean for an interview to "count toward effort"?** Hours fished are expanded from the counts, as is usual in a roving survey, and adding the interviews' hours would count those anglers twice. So we take it to mean that the interview's hours are always in the fishing time that catch is divided by. An interview in a shift whose counts were all zero adds no hours fished, and the report points it out.
 - **Should very short unfinished trips be dropped?** Many departments drop those under half an hour, but that would drop interviews with no catch. We keep them, with less weight.

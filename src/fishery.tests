@@ -155,3 +155,20 @@ test "finished trips alone run low, if the better trips end in a later shift" {
   expect 0.94 < census / true_fish(month) < 0.96
   expect_honest_surveys(month, :leaving, census, edit rng)
 }
+
+// Leaves a third of the fish that were caught from 14:00 on.
+fn with_slow_afternoon(outing: Outing) -> Outing {
+  fish_times = outing.fish_times.filter(minute => minute < 14 * 60 or minute % 3 == 0)
+  Outing { ..outing, fish_times }
+}
+
+// An angler who's met in the afternoon reports the morning's fish too, and they raise the rate of
+// the afternoon's hours. NOTES.md asks about this.
+test "unfinished trips run high, if fish bite best early in the day" {
+  set_time_limit(120s)
+  var rng = random.new(each(1, 2, 3))
+  month = draw_month(edit rng).map(day => day.map(outing => with_slow_afternoon(outing)))
+  surveys = List.filled_by(1000, _ => survey_once(month, :fishing, edit rng))
+  fish = surveys.sum(pair => pair.1.value else panic("both groups were sampled")) / 1000.0
+  expect 1.15 < fish / true_fish(month) < 1.25
+}
