@@ -3,10 +3,13 @@
 ## Open questions about the spec
 - **Do fish bite much better at some times of day?** An interview's fish all go to the shift that it's in, even those caught in an earlier one. If fish bite three times as fast before 14:00, unfinished trips put a simulated fishery's catch about 20% high. The files don't say when a fish was caught. Clerks could record only the hours and fish since their shift began, which would need no change here.
 - **Do any clerks interview only anglers who have finished?** A shift's hours all get the rate of the trips that ended in it. If trips span shifts, and the long ones catch faster, that comes out low: by 4% to 7% in a simulated fishery, and by about 2% or less once unfinished trips are asked too. Pooling a group's rates might cure it, but would change every catch figure, so we keep a rate for each shift.
-- **What does it mean for an interview to "count toward effort"?** Hours fished are expanded from the counts, as is usual in a roving survey, and adding the interviews' hours would count those anglers twice. So we take it to mean that the interview's hours are always in the fishing time that catch is divided by. An interview in a shift whose counts were all zero adds no hours fished, and the report points it out.
+- **What does it mean for an interview to "count toward effort"?** Hours fished are expanded from the counts, as is usual in a roving survey, and adding the interviews' hours would count those anglers twice. So we take it to mean that the interview's hours are always in the fishing time that catch is divided by. An interview in a shift whose counts were all zero adds no hours fished, and the text report points it out. If all of a group's counts were zero, its catch is 0 even though a clerk saw fish.
 - **Should very short unfinished trips be dropped?** Many departments drop those under half an hour, but that would drop interviews with no catch. We keep them, with less weight.
 - **What error should a group with one sampled day have?** We say that it's unknown, and that the season's error is "at least" that of the other groups. We don't borrow a variance from another month.
 - **What if a night shift ends after the next day's first shift starts?** That can happen where the next day is in another group, as on a Friday night. We leave the shared time to the next day, shorten the night to match and say so in the text report. That takes the night's last hours to be as busy as the rest of it. We could refuse such shifts, but that would rule out a schedule that follows the sunrise.
+- **How is a day's second shift drawn?** We take it to be drawn with equal chances from those that are left. If it's drawn by its probability too, a day is tilted: from 7% low to 3% high in two examples with three shifts.
+- **Should unlikely entries be refused?** The spec sets no limits, so we accept 90 hours that were meant as minutes, a holiday in the wrong year, and a misspelled species, which gets its own rows. The text report lists the interview hours, holidays and species that it used.
+- **Should the CSV carry the text report's notes?** It has none, so an error of 0.00 from days that happened to agree looks certain. A column of notes would change its layout.
 - **What are the types of day?** We use two: weekdays, and weekends together with holidays.
 
 ## Rules that must always hold
