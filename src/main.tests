@@ -87,3 +87,43 @@ test "a holidays.csv that's named in capitals isn't passed over" with scenarios 
     }
   })
 }
+
+// Five weekdays, of which two were sampled.
+const pond = intake.Files {
+  lakes: "lake,first_day,last_day\nPond,2026-06-01,2026-06-05\n",
+  holidays: none,
+  shifts: "day_type,shift,start,end,probability\n,Day,08:00,18:00,1\n",
+  counts: """
+    lake,date,shift,time,anglers
+    Pond,2026-06-01,Day,10:00,2
+    Pond,2026-06-03,Day,10:00,4
+    """,
+  interviews: """
+    lake,date,shift,interview,anglers,hours,trip
+    Pond,2026-06-01,Day,1,1,2,finished
+    Pond,2026-06-03,Day,1,2,3,finished
+    """,
+  catches: "lake,date,interview,species,kept,released\nPond,2026-06-01,1,Bass,6,0\n",
+}
+
+// Expects this of a run on the files, with these options.
+fn expect_run(files: intake.Files, options: Str, expected: CommandResult) {
+  scenarios.run(main, autostart: false, () => {
+    write_file("survey/lakes.csv", files.lakes)
+    if files.holidays is some(text) { write_file("survey/holidays.csv", text) }
+    write_file("survey/shifts.csv", files.shifts)
+    write_file("survey/counts.csv", files.counts)
+    write_file("survey/interviews.csv", files.interviews)
+    write_file("survey/catches.csv", files.catches)
+    expect run_command("survey {options}") == expected
+  })
+}
+
+test "minutes that were typed as hours are refused" with scenarios {
+  (trip, options) = each(("120,unfinished", ""), ("24.0001,finished", "--format csv"))
+  interviews = pond.interviews.replace("2,finished", trip)
+  expect_run(intake.Files { ..pond, interviews }, options, CommandResult {
+    exit_code: 1,
+    stderr: "creel: interviews.csv:2: hours: must be at most 24\n",
+  })
+}
