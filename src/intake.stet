@@ -230,6 +230,11 @@ fn Intake.add_interview(edit self, row: InterviewRow) {
       and survey.Hours.from_float(row.hours, :half_even) == survey.Hours(stored.hours)
   }
 
+  // No trip of more than a day gets into the estimates.
+  claim if succeeds {
+    stored_interview(@lakes, row) is some(stored) and stored.hours <= 24
+  }
+
   anglers = PartySize.of(row.anglers) else fail Refusal { reason: "anglers: must be at least 1" }
   rounded_hours = survey.Hours.from_float(row.hours, :half_even)
     else fail Refusal { reason: "hours: is out of range" }

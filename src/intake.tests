@@ -1,3 +1,4 @@
+import ./draws
 import ./export
 
 const valid = Files {
@@ -215,6 +216,27 @@ test "hours are rounded to four places" {
   interviews = interviews_header + "Mirror,2026-06-01,AM,1,1,1.66666,finished\n"
   weekdays = read_survey(Files { ..interviewed, interviews })[0].groups.values()[0]
   expect weekdays.interviews()[0].hours == 1.6667
+}
+
+type TripMinutes = Int where 1 <= it <= 2 * 1440
+
+test "any interview is refused, by its line, just when it lasted more than a day" (
+  seed: u32,
+  choice: u16,
+  minutes: TripMinutes,
+) {
+  files = draws.survey(seed).files()
+  var rows = files.interviews.lines().map(line => line.split(',').map(cell => "{cell}"))
+  if rows.size == 1 { return }
+  changed = 1 + Int(choice) % (rows.size - 1)
+  rows[changed][5] = "{F64(minutes) / 60.0}"
+
+  found = mistakes(Files { ..files, interviews: rows.map(row => row.join(",")).join("\n") })
+  if minutes > 1440 {
+    expect found == ["interviews.csv:{changed + 1}: hours: must be at most 24"]
+  } else {
+    expect found.is_empty()
+  }
 }
 
 test "every mistake in interviews.csv is named" {
