@@ -8,7 +8,7 @@
 - **What error should a group with one sampled day have?** We say that it's unknown, and that the season's error is "at least" that of the other groups. We don't borrow a variance from another month.
 - **What if a night shift ends after the next day's first shift starts?** That can happen where the next day is in another group, as on a Friday night. We leave the shared time to the next day, shorten the night to match and say so in the text report. That takes the night's last hours to be as busy as the rest of it. We could refuse such shifts, but that would rule out a schedule that follows the sunrise.
 - **How is a day's second shift drawn?** We take it to be drawn with equal chances from those that are left. If it's drawn by its probability too, a day is tilted: from 7% low to 3% high in two examples with three shifts.
-- **Should unlikely entries be refused?** The spec sets no limits, so we accept 90 hours that were meant as minutes, a holiday in the wrong year, and a misspelled species, which gets its own rows. The text report lists the interview hours, holidays and species that it used.
+- **Should unlikely entries be refused?** The spec sets no limits, so we accept a holiday in the wrong year, and a misspelled species, which gets its own rows. The text report lists the interview hours, holidays and species that it used.
 - **Should the CSV carry the text report's notes?** It has none, so an error of 0.00 from days that happened to agree looks certain. A column of notes would change its layout.
 - **What are the types of day?** We use two: weekdays, and weekends together with holidays.
 

@@ -238,7 +238,10 @@ fn Intake.add_interview(edit self, row: InterviewRow) {
   anglers = PartySize.of(row.anglers) else fail Refusal { reason: "anglers: must be at least 1" }
   rounded_hours = survey.Hours.from_float(row.hours, :half_even)
     else fail Refusal { reason: "hours: is out of range" }
-  hours = TripHours.of(rounded_hours) else fail Refusal { reason: "hours: must be at least 0.0001" }
+  hours = TripHours.of(rounded_hours) else {
+    limit = if rounded_hours > 0 { "at most 24" } else { "at least 0.0001" }
+    fail Refusal { reason: "hours: must be {limit}" }
+  }
 
   edit day = @group_on(row.lake, row.date).sampled_days.get(row.date)
     else fail Refusal { reason: "counts.csv has no count for {row.lake} on {row.date}" }

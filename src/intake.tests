@@ -218,6 +218,20 @@ test "hours are rounded to four places" {
   expect weekdays.interviews()[0].hours == 1.6667
 }
 
+test "the limit of 24 hours applies after rounding, to either kind of trip" {
+  trip = each("finished", "unfinished")
+  interviews = interviews_header + """
+    Mirror,2026-06-01,AM,1,3,24,{trip}
+    Mirror,2026-06-01,AM,2,1,24.00004,{trip}
+    Mirror,2026-06-01,AM,3,1,24.00006,{trip}
+    Mirror,2026-06-01,AM,4,1,900000000000000,{trip}
+    """
+  expect mistakes(Files { ..interviewed, interviews }) == [
+    "interviews.csv:4: hours: must be at most 24",
+    "interviews.csv:5: hours: must be at most 24",
+  ]
+}
+
 type TripMinutes = Int where 1 <= it <= 2 * 1440
 
 test "any interview is refused, by its line, just when it lasted more than a day" (

@@ -61,7 +61,7 @@ pub data WorkedShift {
 pub fn WorkedShift.has_anglers(self) -> Bool { @counts.any((_, anglers) => anglers > 0) }
 
 pub type Hours = Decimal(4)
-pub type TripHours = Hours where it > 0
+pub type TripHours = Hours where 0 < it <= 24  // Any more is taken for minutes typed as hours.
 pub type PartySize = u32 where it >= 1
 pub type Trip = finished | unfinished
 

@@ -50,7 +50,7 @@ END
 cat > extreme/interviews.csv <<END
 lake,date,shift,interview,anglers,hours,trip
 Sea,9999-12-30,Rare,1,1,0.0001,unfinished
-Sea,9999-12-31,Usual,1,4294967295,900000000000000,finished
+Sea,9999-12-31,Usual,1,4294967295,24,finished
 END
 cat > extreme/catches.csv <<END
 lake,date,interview,species,kept,released
