@@ -127,3 +127,41 @@ test "minutes that were typed as hours are refused" with scenarios {
     stderr: "creel: interviews.csv:2: hours: must be at most 24\n",
   })
 }
+
+fn expect_csv(files: intake.Files, rows: Str) {
+  header = "lake,level,month,day_type,measure,species,status,estimate,"
+    + "standard_error,margin_95,standard_error_at_least,days,days_covered,notes"
+  expect_run(files, "--format csv", CommandResult { stdout: "{header}\n{rows}\n" })
+}
+
+test "the CSV warns of a catch of zero where a clerk saw fish" with scenarios {
+  files = intake.Files {
+    ..pond,
+    counts: """
+      lake,date,shift,time,anglers
+      Pond,2026-06-01,Day,10:00,0
+      Pond,2026-06-03,Day,10:00,0
+      """,
+    interviews: """
+      lake,date,shift,interview,anglers,hours,trip
+      Pond,2026-06-01,Day,1,2,3,finished
+      """,
+    catches: """
+      lake,date,interview,species,kept,released
+      Pond,2026-06-01,1,Bass,4,1
+      """,
+  }
+
+  expect_csv(files, """
+    Pond,season,,,hours,,complete,0.00,0.00,0.00,,5,5,same_hours uncounted_anglers zero_error
+    Pond,season,,,kept,,complete,0.00,0.00,0.00,,5,5,same_hours uncounted_anglers zero_error
+    Pond,season,,,kept,Bass,complete,0.00,0.00,0.00,,5,5,same_hours uncounted_anglers zero_error
+    Pond,season,,,released,,complete,0.00,0.00,0.00,,5,5,same_hours uncounted_anglers zero_error
+    Pond,season,,,released,Bass,complete,0.00,0.00,0.00,,5,5,same_hours uncounted_anglers zero_error
+    Pond,group,2026-06,weekday,hours,,complete,0.00,0.00,0.00,,5,5,same_hours uncounted_anglers zero_error
+    Pond,group,2026-06,weekday,kept,,complete,0.00,0.00,0.00,,5,5,same_hours uncounted_anglers zero_error
+    Pond,group,2026-06,weekday,kept,Bass,complete,0.00,0.00,0.00,,5,5,same_hours uncounted_anglers zero_error
+    Pond,group,2026-06,weekday,released,,complete,0.00,0.00,0.00,,5,5,same_hours uncounted_anglers zero_error
+    Pond,group,2026-06,weekday,released,Bass,complete,0.00,0.00,0.00,,5,5,same_hours uncounted_anglers zero_error
+    """)
+}
