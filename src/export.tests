@@ -2,6 +2,7 @@ import ./draws
 import ./fixtures { june_lake }
 import ./intake
 import ./model { Answer, agrees }
+import ./report
 
 test "what isn't known is blank" {
   lake = june_lake(["01,AM,07:00,3", "02,PM,15:00,3", "06,AM,07:00,1"], ["06,AM,a,1,2,finished"])
@@ -65,4 +66,59 @@ test "every row matches the model" (seed: u32) {
     expect agrees(number_in(cells[10]), answer.lower_bound, 0.005)
     expect cells[11..].join(",") == "{answer.days},{answer.days_covered}"
   }
+}
+
+// The CSV's words in order, each with a phrase of its note in the text report.
+table Word          | phrase: Str                         | is_on_hours: Bool {
+  not_sampled       | "no day was sampled"                | true
+  one_day           | "only one day was sampled"          | true
+  same_hours        | "gave the same hours"               | true
+  night_shortened   | "runs into the next day's shifts"   | true
+  no_interviews     | "nobody was interviewed"            | false
+  one_interview_day | "interviews are from one day"       | false
+  borrowed_rate     | "used the group's catch rate"       | false
+  uncounted_anglers | "had interviews but counted nobody" | true
+}
+
+// Each note that the text report gives a group, as the group's label and the note's word.
+fn notes_in_text(lake: Lake) -> List<(Text, Word)> {
+  report.text([lake], shows_groups: true).lines().filter_map(line => {
+    (label, note) = (try line.strip_prefix("* ")).cut(':')
+    wording = try note
+    word = Word.all.first_where(known => wording.contains(known.phrase))
+      else panic("every note has a word")
+    some(("{label}", word))
+  })
+}
+
+test "each row has just the warnings that the text report gives its groups" (seed: u32) {
+  for lake in intake.read_survey(draws.survey(seed).files()) {
+    given = notes_in_text(lake)
+    for cells in csv.rows(to_csv([lake]), ',')[1..] {
+      is_season = cells[1] == "season"
+      expected = Word.all
+        .filter(word => word.is_on_hours or cells[4] != "hours")
+        .filter(word => given.any(((label, noted)) => {
+          noted == word and (is_season or label == "{cells[2]} {cells[3]}s")
+        }))
+
+      expect cells.size == 14
+      expect cells[13].split(' ').filter(word => word != "zero_error").join(" ")
+        == expected.map(word => word.name).join(" ")
+    }
+  }
+}
+
+test "no error is shown as zero without a warning" (seed: u32) {
+  for cells in csv.rows(to_csv(intake.read_survey(draws.survey(seed).files())), ',') {
+    if cells[8..11].has("0.00") { expect cells[cells.size - 1].ends_with("zero_error") }
+  }
+}
+
+test "the random surveys have every kind of note" {
+  given = List
+    .filled_by(40, seed => draws.survey(u32(seed)))
+    .flat_map(survey => intake.read_survey(survey.files()))
+    .flat_map(lake => notes_in_text(lake))
+  expect Word.all.all(word => given.any(((_, noted)) => noted == word))
 }
