@@ -9,7 +9,6 @@
 - **What if a night shift ends after the next day's first shift starts?** That can happen where the next day is in another group, as on a Friday night. We leave the shared time to the next day, shorten the night to match and say so in the text report. That takes the night's last hours to be as busy as the rest of it. We could refuse such shifts, but that would rule out a schedule that follows the sunrise.
 - **How is a day's second shift drawn?** We take it to be drawn with equal chances from those that are left. If it's drawn by its probability too, a day is tilted: from 7% low to 3% high in two examples with three shifts.
 - **Should unlikely entries be refused?** The spec sets no limits, so we accept a holiday in the wrong year, and a misspelled species, which gets its own rows. The text report lists the interview hours, holidays and species that it used.
-- **Should the CSV carry the text report's notes?** It has none, so an error of 0.00 from days that happened to agree looks certain. A column of notes would change its layout.
 - **What are the types of day?** We use two: weekdays, and weekends together with holidays.
 
 ## Rules that must always hold
@@ -20,6 +19,8 @@
 5. A shift that is seldom drawn, or a long trip that is often met, doesn't tilt the totals.
 6. No row of the survey is silently dropped or counted twice. A row that can't be used stops the report, and is named.
 7. No hour of the season is estimated twice.
+8. Every warning that the text report gives a group is on that group's rows in the CSV, for the measures that it's about, and on the season rows that add them up.
+9. No error of 0.00 appears in the CSV without a warning.
 
 ## Other rules
 - Names of lakes, shifts, interviews and species match whatever their case. A species is reported as it was first spelled, and only at lakes where catches.csv names it.
@@ -34,4 +35,4 @@
 - No two columns of a file may have the same name, even if they're ignored.
 - Mistakes are listed for one file at a time, and a row that isn't valid CSV ends that list.
 - A group in which nobody was counted has a catch of zero, even with no interviews.
-- Two or more sampled days that agree exactly give an error of zero, and the text report warns of it.
+- Two or more sampled days that agree exactly give an error of zero, and both reports warn of it.

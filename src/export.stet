@@ -1,19 +1,20 @@
 // Writes every figure as CSV, for a spreadsheet. What isn't known is left blank, never 0.
 import csv
 import ./calendar { GroupKey }
+import ./caveats { Kind }
 import ./results { Quantity }
 import ./survey { Lake }
 import ./total { Total }
 
 const header: List<Text> = [
   "lake", "level", "month", "day_type", "measure", "species", "status", "estimate",
-  "standard_error", "margin_95", "standard_error_at_least", "days", "days_covered",
+  "standard_error", "margin_95", "standard_error_at_least", "days", "days_covered", "notes",
 ]
 
 pub fn to_csv(lakes: [Lake]) -> Text {
   // Every row but the header shows a total that keeps the rules, for the groups that it names.
   claim before csv.Writer.write_row(_, cells) { cells == header or last row returned cells }
-  claim before row(lake, group, quantity, sum) {
+  claim before row(lake, group, quantity, sum, _) {
     results.is_honest_under(group, lake, sum, quantity)
   }
 
@@ -21,13 +22,16 @@ pub fn to_csv(lakes: [Lake]) -> Text {
   writer.write_row(header)
   for lake in lakes {
     figures = results.figures(lake)
+    group_kinds = lake.groups.map((_, group) => caveats.for_group(group).map(caveat => caveat.kind))
+    season_kinds = Kind.all.filter(kind => group_kinds.any(kinds => kinds.has(kind)))
     for figure in figures {
-      writer.write_row(row(lake, none, figure.quantity, figure.season))
+      writer.write_row(row(lake, none, figure.quantity, figure.season, season_kinds))
     }
 
     for position, key in lake.groups.keys() {
       for figure in figures {
-        writer.write_row(row(lake, key, figure.quantity, figure.by_group[position]))
+        sum = figure.by_group[position]
+        writer.write_row(row(lake, key, figure.quantity, sum, group_kinds[position]))
       }
     }
   }
@@ -35,8 +39,8 @@ pub fn to_csv(lakes: [Lake]) -> Text {
   writer.take_text()
 }
 
-fn row(lake: Lake, group: GroupKey?, quantity: Quantity, sum: Total) -> List<Text> {
-  claim result.size == 13 and result[6..] == total_cells(sum)
+fn row(lake: Lake, group: GroupKey?, quantity: Quantity, sum: Total, kinds: [Kind]) -> List<Text> {
+  claim result.size == 14 and result[6..13] == total_cells(sum)
 
   place: List<Text> = if group is some(key) {
     [lake.name, "group", "{key.month}", key.day_type.name]
@@ -49,7 +53,19 @@ fn row(lake: Lake, group: GroupKey?, quantity: Quantity, sum: Total) -> List<Tex
     :fish(target) => [target.fate.name, target.species else ""]
   }
 
-  place + measure + total_cells(sum)
+  place + measure + total_cells(sum) + [warnings(quantity, sum, kinds).join(" ")]
+}
+
+// `kinds` are those of the groups that the total adds up, in any order and with any repeats.
+fn warnings(quantity: Quantity, sum: Total, kinds: [Kind]) -> List<Text> {
+  var words: List<Text> = Kind.all
+    .filter(kind => kinds.has(kind) and (quantity is :fish(_) or not kind.is_only_about_catch))
+    .map(kind => "{kind.name}")
+  if sum.error is :measured(error, _) and error < caveats.smallest_visible_error {
+    words.push("zero_error")
+  }
+
+  words
 }
 
 fn total_cells(sum: Total) -> List<Text> {

@@ -7,16 +7,29 @@ import ./report
 test "what isn't known is blank" {
   lake = june_lake(["01,AM,07:00,3", "02,PM,15:00,3", "06,AM,07:00,1"], ["06,AM,a,1,2,finished"])
   expect to_csv([lake]).lines()[1..] == [
-    "Mirror,season,,,hours,,complete,1664.00,,,704.00,30,30",
-    "Mirror,season,,,kept,,partial,0.00,,,,30,8",
-    "Mirror,season,,,released,,partial,0.00,,,,30,8",
-    "Mirror,group,2026-06,weekday,hours,,complete,1408.00,704.00,8945.02,,22,22",
-    "Mirror,group,2026-06,weekday,kept,,unestimated,,,,,22,0",
-    "Mirror,group,2026-06,weekday,released,,unestimated,,,,,22,0",
-    "Mirror,group,2026-06,weekend,hours,,complete,256.00,,,,8,8",
-    "Mirror,group,2026-06,weekend,kept,,complete,0.00,,,,8,8",
-    "Mirror,group,2026-06,weekend,released,,complete,0.00,,,,8,8",
+    "Mirror,season,,,hours,,complete,1664.00,,,704.00,30,30,one_day",
+    "Mirror,season,,,kept,,partial,0.00,,,,30,8,one_day no_interviews",
+    "Mirror,season,,,released,,partial,0.00,,,,30,8,one_day no_interviews",
+    "Mirror,group,2026-06,weekday,hours,,complete,1408.00,704.00,8945.02,,22,22,",
+    "Mirror,group,2026-06,weekday,kept,,unestimated,,,,,22,0,no_interviews",
+    "Mirror,group,2026-06,weekday,released,,unestimated,,,,,22,0,no_interviews",
+    "Mirror,group,2026-06,weekend,hours,,complete,256.00,,,,8,8,one_day",
+    "Mirror,group,2026-06,weekend,kept,,complete,0.00,,,,8,8,one_day",
+    "Mirror,group,2026-06,weekend,released,,complete,0.00,,,,8,8,one_day",
   ]
+}
+
+test "an error is taken for zero if it's below 0.05, before it's rounded" {
+  (error, expected) = each((0.0, "0.00 zero_error"), (0.0499, "0.05 zero_error"), (0.05, "0.05 "))
+  sum = Total { days: 2, days_covered: 2, value: 1.0, error: :measured(error, 12.706 * error) }
+  cells = row(june_lake([]), none, :hours, sum, [])
+  expect "{cells[8]} {cells[13]}" == expected
+}
+
+test "a warning that two shifts give is listed once" {
+  sum = Total { days: 2, days_covered: 2, value: 1.0, error: :unknown }
+  expect warnings(:hours, sum, [:night_shortened, :night_shortened, :one_day])
+    == ["one_day", "night_shortened"]
 }
 
 test "a name can't run as a formula" {
@@ -53,7 +66,7 @@ test "every row matches the model" (seed: u32) {
   lines = to_csv(intake.read_survey(survey.files())).lines().map(line => "{line}")
   expect lines[0]
     == "lake,level,month,day_type,measure,species,status,estimate,"
-      + "standard_error,margin_95,standard_error_at_least,days,days_covered"
+      + "standard_error,margin_95,standard_error_at_least,days,days_covered,notes"
   expect lines.size == 1 + expected.size
   for position, (labels, answer) in expected {
     cells = lines[1 + position].split(',').list()
@@ -64,7 +77,8 @@ test "every row matches the model" (seed: u32) {
     expect agrees(number_in(cells[8]), answer.standard_error, 0.005)
     expect answer.has_margin(number_in(cells[9]), 0.005)
     expect agrees(number_in(cells[10]), answer.lower_bound, 0.005)
-    expect cells[11..].join(",") == "{answer.days},{answer.days_covered}"
+    expect cells[11..13].join(",") == "{answer.days},{answer.days_covered}"
+    expect cells[13].count("zero_error") == if answer.has_zero_error() { 1 } else { 0 }
   }
 }
 
@@ -111,7 +125,7 @@ test "each row has just the warnings that the text report gives its groups" (see
 
 test "no error is shown as zero without a warning" (seed: u32) {
   for cells in csv.rows(to_csv(intake.read_survey(draws.survey(seed).files())), ',') {
-    if cells[8..11].has("0.00") { expect cells[cells.size - 1].ends_with("zero_error") }
+    if cells[8..11].has("0.00") { expect cells[13].ends_with("zero_error") }
   }
 }
 

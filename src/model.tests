@@ -144,6 +144,8 @@ pub fn Answer.has_margin(self, margin: F64?, rounding: F64) -> Bool {
   agrees(margin, low * error, rounding + 0.0005 * error)
 }
 
+pub fn Answer.has_zero_error(self) -> Bool { @standard_error is some(error) and error < 0.05 }
+
 pub fn agrees(found: F64?, expected: F64?, rounding: F64) -> Bool {
   if found is some(a) and expected is some(b) {
     a.is_near(b, rounding + 1e-6)

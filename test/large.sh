@@ -29,7 +29,7 @@ awk -v lakes="${LAKES:-500}" 'BEGIN {
 "$PROGRAM" state --format csv > out
 
 # Each day has 5 anglers for 16 hours, who keep a quarter of a fish an hour.
-expect_line 'Lake 1,season,,,hours,,complete,29200.00,0.00,0.00,,365,365'
+expect_line 'Lake 1,season,,,hours,,complete,29200.00,0.00,0.00,,365,365,same_hours zero_error'
 test "$(grep -c ',season,,,kept,,complete,7300.00,' out)" = "${LAKES:-500}"
 
 mkdir extreme
