@@ -267,3 +267,14 @@ test "a season's row doesn't take zero_error from its groups" with scenarios {
     Pond,group,2026-06,weekend,released,,complete,0.00,0.00,0.00,,2,2,same_hours zero_error
     """)
 }
+
+test "last year's holidays are refused" with scenarios {
+  expect_run(
+    intake.Files { ..pond, holidays: "date\n2025-05-26\n2025-07-04\n" },
+    "",
+    CommandResult {
+      exit_code: 1,
+      stderr: "creel: holidays.csv: none of its dates is in the year of any lake's season\n",
+    },
+  )
+}
