@@ -108,6 +108,38 @@ test "shifts and holidays outside the season are allowed, and change nothing" {
     == export.to_csv(read_survey(interviewed))
 }
 
+const wrong_years = "holidays.csv: none of its dates is in the year of any lake's season"
+
+// Days from 2024-12-31, over about five years.
+type Offset = Int where 0 <= it <= 1830
+
+fn date_at(offset: Offset) -> Date {
+  Date.of(2024, 12, 31)?.plus_days(offset) else panic("it's before 2031")
+}
+
+test "holidays are refused just when there are some, and no day of a season is in any's year" (
+  first_season: (Offset, Offset),
+  second_season: (Offset, Offset)?,
+  offsets: List<Offset>,
+) {
+  var lakes = "lake,first_day,last_day\n", years = Set<Int>()
+  for number, season in [some(first_season), second_season] {
+    (a, b) = season else continue
+    (first_day, last_day) = (date_at(min(a, b)), date_at(max(a, b)))
+    lakes.add("Lake {number},{first_day},{last_day}\n")
+    for date in first_day.through(last_day) { years.add(date.year) }
+  }
+
+  dates = offsets.map(offset => date_at(offset))
+  holidays = "date\n" + dates.map(date => "{date}\n").join("")
+  found = mistakes(Files { ..valid, lakes, holidays })
+  if dates.is_empty() or dates.any(date => years.has(date.year)) {
+    expect found.is_empty()
+  } else {
+    expect found == [wrong_years]
+  }
+}
+
 const counts_header = "lake,date,shift,time,anglers\n"
 
 test "counts go to their own day's group, in any order" {
