@@ -8,7 +8,7 @@
 - **What error should a group with one sampled day have?** We say that it's unknown, and that the season's error is "at least" that of the other groups. We don't borrow a variance from another month.
 - **What if a night shift ends after the next day's first shift starts?** That can happen where the next day is in another group, as on a Friday night. We leave the shared time to the next day, shorten the night to match and say so in the text report. That takes the night's last hours to be as busy as the rest of it. We could refuse such shifts, but that would rule out a schedule that follows the sunrise.
 - **How is a day's second shift drawn?** We take it to be drawn with equal chances from those that are left. If it's drawn by its probability too, a day is tilted: from 7% low to 3% high in two examples with three shifts.
-- **Should unlikely entries be refused?** The spec sets no limits, so we accept a holiday in the wrong year, and a misspelled species, which gets its own rows. The text report lists the interview hours, holidays and species that it used.
+- **Should unlikely entries be refused?** The spec sets no limits, so we accept a misspelled species, which gets its own rows. The text report lists the interview hours, holidays and species that it used.
 - **What are the types of day?** We use two: weekdays, and weekends together with holidays.
 
 ## Rules that must always hold
@@ -26,7 +26,7 @@
 - Names of lakes, shifts, interviews and species match whatever their case. A species is reported as it was first spelled, and only at lakes where catches.csv names it.
 - A lake has one season, and the holidays apply to every lake.
 - A holidays.csv that's a broken link, or is named in capitals on a disk where case matters, stops the run as any unreadable file does.
-- A holiday or a row of shifts.csv that matches no day of a season is allowed and has no effect, and so is a repeated holiday.
+- A holiday or a row of shifts.csv that matches no day of a season has no effect, and nor does a repeated holiday. They're allowed, so long as some holiday is in a season's year.
 - A day's shifts can't overlap, and hours that are in no shift aren't estimated. Every row of shifts.csv that matches a group applies to it, and none overrides another.
 - A shift that ends before it starts runs past midnight. Its counts and interviews have the date on which it started. Counts at 24:00 and 00:00 are the same count, unless the shift lasts all day.
 - A day's probabilities may add up to anything from 0.99 to 1.01, and are scaled to 1. They're rounded to six places, and hours to four.

@@ -11,6 +11,8 @@ pub fn GroupKey.label(self) -> Text { "{@month} {@day_type.name}s" }
 // Includes both its first day and its last.
 pub data Season { first_day: Date, last_day: Date, holidays: Set<Date> }
 
+pub fn Season.touches_year(self, year: Int) -> Bool { @first_day.year <= year <= @last_day.year }
+
 pub fn Season.group_of(self, date: Date) -> GroupKey {
   claim result.month.year == date.year and result.month.month == date.month
   claim (result.day_type == :weekday) == (date.weekday() <= 5 and not @holidays.has(date))

@@ -30,13 +30,19 @@ pub const species: List<Text> = ["bass", "Perch", "pike"]
 pub fn survey(seed: u32) -> Survey {
   var rng = random.new(seed)
   opening = Date.parse("2027-12-20") else panic("that's a date")
-  holidays = List.filled_by(rng.below(8), _ => later(opening, rng.below(90)))
+  var holidays = List.filled_by(rng.below(8), _ => later(opening, rng.below(90)))
   sites = List.filled_by(1 + rng.below(3), number => {
     first_day = later(opening, rng.below(45))
     last_day = later(first_day, rng.below(50))
     strata = draw_strata(edit rng, first_day.through(last_day), holidays)
     Site { name: "Lake {9 - number}", first_day, last_day, strata }
   })
+
+  // Holidays that are all in other years are refused. No season reaches July, so no group changes.
+  years = sites.flat_map(site => site.strata).map(stratum => stratum.year)
+  if not holidays.is_empty() and not holidays.any(date => years.has(date.year)) {
+    holidays.push(Date.of(years[0], 7, 4) else panic("that's a date"))
+  }
 
   Survey { holidays, sites }
 }

@@ -32,6 +32,7 @@ pub fn read_survey(files: Files) -> List<Lake> {
     fail sheet.Mistakes { messages: ["lakes.csv: there are no lakes"] }
   }
 
+  intake.check_holidays()
   sheet.each_row<ShiftRow>(
     "shifts.csv",
     files.shifts,
@@ -81,6 +82,17 @@ fn Intake.add_lake(edit self, row: LakeRow) {
 
   season = Season { first_day: row.first_day, last_day: row.last_day, holidays: @holidays }
   @lakes[key] = Lake(row.lake, season)
+}
+
+// A list that was left over from another year would make this year's holidays count as weekdays.
+fn Intake.check_holidays(self) {
+  has_current_date =
+    @holidays.any(date => @lakes.any((_, lake) => lake.season.touches_year(date.year)))
+  if not @holidays.is_empty() and not has_current_date {
+    fail sheet.Mistakes {
+      messages: ["holidays.csv: none of its dates is in the year of any lake's season"],
+    }
+  }
 }
 
 fn Intake.lake_named(self, name: Str) -> edit Lake fails Refusal {

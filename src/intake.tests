@@ -110,6 +110,14 @@ test "shifts and holidays outside the season are allowed, and change nothing" {
 
 const wrong_years = "holidays.csv: none of its dates is in the year of any lake's season"
 
+test "one holiday in any year of any lake's season is enough, but not one between seasons" {
+  lakes = valid.lakes + "Long,2028-12-31,2030-01-01\n"
+  last_year = "date\n2025-05-26\n"
+  expect mistakes(Files { ..valid, lakes, holidays: last_year + each("2026-07-04", "2029-07-04") })
+    .is_empty()
+  expect mistakes(Files { ..valid, lakes, holidays: last_year + "2027-07-04" }) == [wrong_years]
+}
+
 // Days from 2024-12-31, over about five years.
 type Offset = Int where 0 <= it <= 1830
 

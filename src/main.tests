@@ -278,3 +278,45 @@ test "last year's holidays are refused" with scenarios {
     },
   )
 }
+
+test "one holiday in a year that a season touches is enough, even outside it" with scenarios {
+  files = intake.Files {
+    ..pond,
+    lakes: pond.lakes + "Ice Lake,2027-12-31,2028-01-01\n",
+    holidays: "date\n2025-05-26\n2028-07-04\n",
+  }
+
+  report = """
+    Pond: 2026-06-01 to 2026-06-05, 5 days
+    Holidays counted as weekend days: none
+
+    Season                 Estimate  Std. error  95% margin  Days covered
+    Hours fished              150.0        50.0      ±635.3         all 5
+    Kept: all species         150.0       150.0    ±1,905.9         all 5
+    Kept: Bass                150.0       150.0    ±1,905.9         all 5
+    Released: all species       0.0         0.0        ±0.0         all 5
+    Released: Bass              0.0         0.0        ±0.0         all 5
+
+    Group             Days  Sampled  Counts  Interviews  No catch  Interview hours
+    2026-06 weekdays     5        2       2           2         1              8.0
+
+    * An error of 0.0 only means that the sampled days agreed, as when no such fish was seen.
+
+    Ice Lake: 2027-12-31 to 2028-01-01, 2 days
+    Holidays counted as weekend days: none
+
+    Season                    Estimate  Std. error  95% margin  Days covered
+    Hours fished           unestimated           -           -     none of 2
+    Kept: all species      unestimated           -           -     none of 2
+    Released: all species  unestimated           -           -     none of 2
+
+    Group             Days  Sampled  Counts  Interviews  No catch  Interview hours
+    2027-12 weekdays     1        0       0           0         0              0.0
+    2028-01 weekends     1        0       0           0         0              0.0
+
+    * 2027-12 weekdays: unestimated, since no day was sampled. The totals leave it out.
+    * 2028-01 weekends: unestimated, since no day was sampled. The totals leave it out.
+
+    """
+  expect_run(files, "", CommandResult { stdout: report })
+}
