@@ -3,7 +3,7 @@ import csv
 import ./calendar { GroupKey }
 import ./caveats { Kind }
 import ./results { Quantity }
-import ./survey { Lake }
+import ./survey { Group, Lake }
 import ./total { Total }
 
 const header: List<Text> = [
@@ -18,12 +18,28 @@ pub fn to_csv(lakes: [Lake]) -> Text {
     results.is_honest_under(group, lake, sum, quantity)
   }
 
+  // Each row is given the warnings of the groups that it names, and of no others.
+  claim before row(lake, group, _, _, kinds) {
+    every kind: Kind { kinds.has(kind) == is_noted_under(group, lake, kind) }
+  }
+
   var writer = csv.Writer.for_people(',', line_ending: :lf)
   writer.write_row(header)
   for lake in lakes {
     figures = results.figures(lake)
     group_kinds = lake.groups.map((_, group) => caveats.for_group(group).map(caveat => caveat.kind))
     season_kinds = Kind.all.filter(kind => group_kinds.any(kinds => kinds.has(kind)))
+    spec groups = lake.groups.values()
+    prove group_kinds.size == groups.size
+    prove every kind: Kind {
+      every at, group in groups { group_kinds[at].has(kind) == is_noted(group, kind) }
+    }
+
+    prove every kind: Kind {
+      season_kinds.has(kind) == group_kinds.any(kinds => kinds.has(kind))
+    }
+
+    prove every kind: Kind { season_kinds.has(kind) == is_noted_under(none, lake, kind) }
     for figure in figures {
       writer.write_row(row(lake, none, figure.quantity, figure.season, season_kinds))
     }
@@ -39,8 +55,19 @@ pub fn to_csv(lakes: [Lake]) -> Text {
   writer.take_text()
 }
 
+// Whether the group with this name has such a note, or with none, any of the season's groups does.
+spec fn is_noted_under(key: GroupKey?, lake: Lake, kind: Kind) -> Bool {
+  named = key else return lake.groups.values().any(group => is_noted(group, kind))
+  lake.groups.get(named) is some(group) and is_noted(group, kind)
+}
+
+spec fn is_noted(group: Group, kind: Kind) -> Bool {
+  caveats.for_group(group).any(caveat => caveat.kind == kind)
+}
+
 fn row(lake: Lake, group: GroupKey?, quantity: Quantity, sum: Total, kinds: [Kind]) -> List<Text> {
   claim result.size == 14 and result[6..13] == total_cells(sum)
+  claim result[13] == warnings(quantity, sum, kinds).join(" ")
 
   place: List<Text> = if group is some(key) {
     [lake.name, "group", "{key.month}", key.day_type.name]
@@ -58,6 +85,16 @@ fn row(lake: Lake, group: GroupKey?, quantity: Quantity, sum: Total, kinds: [Kin
 
 // `kinds` are those of the groups that the total adds up, in any order and with any repeats.
 fn warnings(quantity: Quantity, sum: Total, kinds: [Kind]) -> List<Text> {
+  // No warning is left out or made up, except that those about interviewing aren't on hours.
+  claim every kind: Kind {
+    result.has(kind.name)
+      == (kinds.has(kind)
+        and not (quantity is :hours
+          and kind is :no_interviews | :one_interview_day | :borrowed_rate))
+  }
+
+  claim result.has("zero_error") == (sum.error is :measured(error, _) and error < 0.05)
+
   var words: List<Text> = Kind.all
     .filter(kind => kinds.has(kind) and (quantity is :fish(_) or not kind.is_only_about_catch))
     .map(kind => "{kind.name}")
