@@ -135,7 +135,7 @@ test "finished trips alone center on the truth, if none spans two shifts" {
 }
 
 // A shift's hours all get the rate of those who left in it, and the long trips that catch faster
-// mostly leave in the evening. So even a census would come out low. NOTES.md asks about this.
+// mostly leave in the evening. So even a census would come out low. README.md warns of this.
 test "finished trips alone run low, if the better trips end in a later shift" {
   set_time_limit(120s)
   var rng = random.new(each(1, 2, 3))
@@ -163,7 +163,7 @@ fn with_slow_afternoon(outing: Outing) -> Outing {
 }
 
 // An angler who's met in the afternoon reports the morning's fish too, and they raise the rate of
-// the afternoon's hours. NOTES.md asks about this.
+// the afternoon's hours. README.md warns of this.
 test "unfinished trips run high, if fish bite best early in the day" {
   set_time_limit(120s)
   var rng = random.new(each(1, 2, 3))
