@@ -1,7 +1,10 @@
 # Notes
 
+## Open questions
+- Should rule 2 also hold between two surveys that `--merge-thin` groups differently? An interview with no catch can be the one that makes a second day of interviews, and so change what's merged. Other shifts then borrow another group's rate, or a month that was unestimated is covered, and the season's catch can go up. The interview still counts toward effort, and never raises the rate of the group that it's in. So rule 2 is read as a rule for a group, which applies to a merged group and no longer to its months. To have it between groupings too, merging would have to go by what was caught, or stop lending rates between months.
+
 ## Rules that must always hold
-1. Every day of a lake's season is in exactly one sampling group.
+1. Every day of a lake's season is in exactly one sampling group. A merged group replaces its months, and every rule for a group applies to it, and not to them.
 2. An interview with no catch always counts toward effort, so it never raises a catch estimate. That effort is the fishing time that catch is divided by, and no trip is too short for it.
 3. A group with no samples is reported as unestimated, never as zero, and a season total that leaves it out says so.
 4. A group with a single sampled day never claims zero error, and nor does a total that includes it.
@@ -10,6 +13,8 @@
 7. No hour of the season is estimated twice.
 8. Every warning that the text report gives a group is on that group's rows in the CSV, for the measures that it's about, and on the season rows that add them up.
 9. No error of 0.00 appears in the CSV without a warning.
+10. Merging never changes a season's hours fished, beyond rounding, or the days that they cover. No day is lost or counted twice.
+11. With `--merge-thin`, a lake with two sampled days of each type has a margin for its season's hours. With interviews on two days of each type, it has one for every season figure.
 
 ## Other rules
 - Names of lakes, shifts, interviews and species match whatever their case. A species is reported as it was first spelled, and only at lakes where catches.csv names it.
@@ -25,3 +30,4 @@
 - Mistakes are listed for one file at a time, and a row that isn't valid CSV ends that list.
 - A group in which nobody was counted has a catch of zero, even with no interviews, and even if a clerk saw fish.
 - Two or more sampled days that agree exactly give an error of zero, and both reports warn of it.
+- A merged group has one note for each shift whose night is shortened, even if its months write that shift's name in different capitals.
