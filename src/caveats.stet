@@ -1,8 +1,9 @@
 // Says where a lake's samples were too thin: in sentences for the text report, and by kind for the
 // CSV.
 import ./expansion
+import ./grouping { Grouping }
+import ./groups { Group }
 import ./rates { Target }
-import ./survey { Group, Lake }
 
 // The CSV shows these names, in this order.
 pub table Kind      | is_only_about_catch: Bool {
@@ -23,10 +24,10 @@ fn Caveat.new(kind: Kind, take sentence: Text) -> Caveat { Caveat { kind, senten
 // The text report shows a standard error below this as 0.0.
 pub const smallest_visible_error = 0.05
 
-pub fn for_lake(lake: Lake) -> List<Text> {
+pub fn for_lake(grouping: Grouping) -> List<Text> {
   var lines = List<Text>()
-  for key, group in lake.groups {
-    for caveat in for_group(group) { lines.push("{key.label()}: {caveat.sentence}") }
+  for group in grouping.groups {
+    for caveat in for_group(group) { lines.push("{group.label()}: {caveat.sentence}") }
   }
 
   lines
@@ -51,7 +52,7 @@ pub fn for_group(group: Group) -> List<Caveat> {
     )
   }
 
-  for _, shift in group.shifts {
+  for _, shift in group.sampled_days[0].month.shifts {
     if shift.overrun > 0.0 {
       caveats.push(
         Caveat(

@@ -1,9 +1,10 @@
 // Expands a group's samples: from counts to a shift, from shifts to a day, and from days to the
 // whole group.
 import ./estimate { Estimate, jackknife, mean }
+import ./groups { Group, Sample }
 import ./rates { Tally, Target, effort_of }
 import ./shifts
-import ./survey { Group, SampledDay, WorkedShift }
+import ./survey { WorkedShift }
 
 // In angler-hours.
 pub fn hours_fished(group: Group) -> Estimate {
@@ -11,8 +12,8 @@ pub fn hours_fished(group: Group) -> Estimate {
   claim if group.sampled_days.size == 1 { result is :error_unknown(_) }
   claim if group.sampled_days.size >= 2 { result is :measured(_) }
 
-  days = group.sampled_days.map((_, day) => {
-    day_factor(group, day) * day.shifts.map((_, worked) => shift_hours(worked)).sum()
+  days = group.sampled_days.map(day => {
+    day_factor(day) * day.shifts.map((_, worked) => shift_hours(worked)).sum()
   })
 
   jackknife(days, kept => F64(group.dates.size) * mean(kept))
@@ -21,21 +22,18 @@ pub fn hours_fished(group: Group) -> Estimate {
 pub fn fish_caught(group: Group, target: Target) -> Estimate {
   claim (result is :unestimated) == not has_catch_data(group)
   claim if group.sampled_days.size == 1 { result is not :measured(_) }
-  claim if group.sampled_days.values().count(day => has_interviews(day)) >= 2 {
-    result is :measured(_)
-  }
+  claim if group.sampled_days.count(day => has_interviews(day)) >= 2 { result is :measured(_) }
 
   // The rate that shifts borrow rests on every interview in the group.
   claim before jackknife<DayCatch>(days, _) {
-    days.sum(day => day.interviews.effort)
-      == group.sampled_days.values().sum(day => day_effort(day))
+    days.sum(day => day.interviews.effort) == group.sampled_days.sum(day => day_effort(day))
   }
 
-  days = group.sampled_days.map((_, day) => day_catch(group, day, target))
+  days = group.sampled_days.map(day => day_catch(day, target))
 
   // With interviews on two days, some remain whichever day is left out.
   spec interviewed_days = days.count(day => day.interviews.effort > 0)
-  prove interviewed_days == group.sampled_days.values().count(day => has_interviews(day))
+  prove interviewed_days == group.sampled_days.count(day => has_interviews(day))
   prove every day in days { day.interviews.effort >= 0 }
   prove every left_out in 0..days.size {
     if interviewed_days >= 2 {
@@ -49,21 +47,21 @@ pub fn fish_caught(group: Group, target: Target) -> Estimate {
 // A sampled group's catch can be estimated if anyone was interviewed, or nobody was counted.
 pub spec fn has_catch_data(group: Group) -> Bool {
   not group.sampled_days.is_empty()
-    and ((any _, day in group.sampled_days { has_interviews(day) })
-      or not any _, day in group.sampled_days { has_anglers(day) })
+    and ((any day in group.sampled_days { has_interviews(day) })
+      or not any day in group.sampled_days { has_anglers(day) })
 }
 
-spec fn has_interviews(day: SampledDay) -> Bool {
+spec fn has_interviews(day: Sample) -> Bool {
   any _, worked in day.shifts { not worked.interviews.is_empty() }
 }
 
-spec fn has_anglers(day: SampledDay) -> Bool {
+spec fn has_anglers(day: Sample) -> Bool {
   any _, worked in day.shifts {
     any _, anglers in worked.counts { anglers > 0 }
   }
 }
 
-spec fn day_effort(day: SampledDay) -> Int {
+spec fn day_effort(day: Sample) -> Int {
   claim result >= 0 and (result > 0) == has_interviews(day)
 
   day.shifts.values().sum(worked => shift_effort(worked))
@@ -94,7 +92,7 @@ pub fn borrows_rate(worked: WorkedShift) -> Bool {
   shift_hours(worked) > 0.0 and interviews.hours() < hours_for_own_rate
 }
 
-fn day_catch(group: Group, day: SampledDay, target: Target) -> DayCatch {
+fn day_catch(day: Sample, target: Target) -> DayCatch {
   // Every interview of the day adds its effort, once.
   claim result.interviews.effort == day_effort(day)
   claim result.has_anglers == has_anglers(day)
@@ -105,7 +103,7 @@ fn day_catch(group: Group, day: SampledDay, target: Target) -> DayCatch {
       and any _, worked in day.shifts { identical(interviews, worked.interviews.values()) }
   }
 
-  factor = day_factor(group, day)
+  factor = day_factor(day)
   var sum = DayCatch {}
   for _, worked in day.shifts {
     fished = factor * shift_hours(worked)
@@ -140,9 +138,9 @@ fn shift_hours(worked: WorkedShift) -> F64 {
 }
 
 // Takes what was seen in a day's worked shifts up to the whole day. For one shift that's 1 over its
-// probability, and if all were worked it's 1. The group's total is used in place of 1 so that
+// probability, and if all were worked it's 1. Its month's total is used in place of 1 so that
 // rounded probabilities, such as three of 0.33, don't add a bias.
-fn day_factor(group: Group, day: SampledDay) -> F64 {
+fn day_factor(day: Sample) -> F64 {
   worked = day.shifts.map((_, worked) => worked.shift)
-  F64(shifts.total_probability(group.shifts.values())) / F64(shifts.total_probability(worked))
+  F64(shifts.total_probability(day.month.shifts.values())) / F64(shifts.total_probability(worked))
 }

@@ -1,9 +1,10 @@
 // Writes every figure as CSV, for a spreadsheet. What isn't known is left blank, never 0.
 import csv
-import ./calendar { GroupKey }
 import ./caveats { Kind }
+import ./grouping { Grouping }
+import ./groups { Group }
 import ./results { Quantity }
-import ./survey { Group, Lake }
+import ./survey { Lake }
 import ./total { Total }
 
 const header: List<Text> = [
@@ -14,22 +15,23 @@ const header: List<Text> = [
 pub fn to_csv(lakes: [Lake]) -> Text {
   // Every row but the header shows a total that keeps the rules, for the groups that it names.
   claim before csv.Writer.write_row(_, cells) { cells == header or last row returned cells }
-  claim before row(lake, group, quantity, sum, _) {
-    results.is_honest_under(group, lake, sum, quantity)
+  claim before row(grouping, group, quantity, sum, _) {
+    results.is_honest_under(group, grouping, sum, quantity)
   }
 
   // Each row is given the warnings of the groups that it names, and of no others.
-  claim before row(lake, group, _, _, kinds) {
-    every kind: Kind { kinds.has(kind) == is_noted_under(group, lake, kind) }
+  claim before row(grouping, group, _, _, kinds) {
+    every kind: Kind { kinds.has(kind) == is_noted_under(group, grouping, kind) }
   }
 
   var writer = csv.Writer.for_people(',', line_ending: :lf)
   writer.write_row(header)
   for lake in lakes {
-    figures = results.figures(lake)
-    group_kinds = lake.groups.map((_, group) => caveats.for_group(group).map(caveat => caveat.kind))
+    grouping = Grouping(lake)
+    figures = results.figures(grouping)
+    group_kinds = grouping.groups.map(group => caveats.for_group(group).map(caveat => caveat.kind))
     season_kinds = Kind.all.filter(kind => group_kinds.any(kinds => kinds.has(kind)))
-    spec groups = lake.groups.values()
+    spec groups = grouping.groups
     prove group_kinds.size == groups.size
     prove every kind: Kind {
       every at, group in groups { group_kinds[at].has(kind) == is_noted(group, kind) }
@@ -39,15 +41,18 @@ pub fn to_csv(lakes: [Lake]) -> Text {
       season_kinds.has(kind) == group_kinds.any(kinds => kinds.has(kind))
     }
 
-    prove every kind: Kind { season_kinds.has(kind) == is_noted_under(none, lake, kind) }
-    for figure in figures {
-      writer.write_row(row(lake, none, figure.quantity, figure.season, season_kinds))
+    prove every kind: Kind {
+      season_kinds.has(kind) == is_noted_under(none, grouping, kind)
     }
 
-    for position, key in lake.groups.keys() {
+    for figure in figures {
+      writer.write_row(row(grouping, none, figure.quantity, figure.season, season_kinds))
+    }
+
+    for position, group in grouping.groups {
       for figure in figures {
         sum = figure.by_group[position]
-        writer.write_row(row(lake, key, figure.quantity, sum, group_kinds[position]))
+        writer.write_row(row(grouping, group, figure.quantity, sum, group_kinds[position]))
       }
     }
   }
@@ -55,24 +60,30 @@ pub fn to_csv(lakes: [Lake]) -> Text {
   writer.take_text()
 }
 
-// Whether the group with this name has such a note, or with none, any of the season's groups does.
-spec fn is_noted_under(key: GroupKey?, lake: Lake, kind: Kind) -> Bool {
-  named = key else return lake.groups.values().any(group => is_noted(group, kind))
-  lake.groups.get(named) is some(group) and is_noted(group, kind)
+// Whether this group has such a note, or with none, any of the season's groups does.
+spec fn is_noted_under(shown: read Group?, grouping: Grouping, kind: Kind) -> Bool {
+  named = shown else return grouping.groups.any(group => is_noted(group, kind))
+  is_noted(named, kind)
 }
 
 spec fn is_noted(group: Group, kind: Kind) -> Bool {
   caveats.for_group(group).any(caveat => caveat.kind == kind)
 }
 
-fn row(lake: Lake, group: GroupKey?, quantity: Quantity, sum: Total, kinds: [Kind]) -> List<Text> {
+fn row(
+  grouping: Grouping,
+  group: read Group?,
+  quantity: Quantity,
+  sum: Total,
+  kinds: [Kind],
+) -> List<Text> {
   claim result.size == 14 and result[6..13] == total_cells(sum)
   claim result[13] == warnings(quantity, sum, kinds).join(" ")
 
-  place: List<Text> = if group is some(key) {
-    [lake.name, "group", "{key.month}", key.day_type.name]
+  place: List<Text> = if group is some(named) {
+    [grouping.lake.name, "group", named.months_label(), named.day_type.name]
   } else {
-    [lake.name, "season", "", ""]
+    [grouping.lake.name, "season", "", ""]
   }
 
   measure: List<Text> = match quantity {

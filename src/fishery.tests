@@ -2,6 +2,7 @@
 // method itself, which a model of the same formulas can't.
 import random
 import ./fixtures { june_lake }
+import ./grouping { Grouping }
 import ./results
 import ./total { Total }
 
@@ -68,13 +69,12 @@ fn survey_once(month: [List<Outing>], asked: Asked, edit rng: random.Rng) -> (To
     }
   }
 
-  figures = results.figures(
-    june_lake(
-      counts.map(row => row[..]),
-      interviews.map(row => row[..]),
-      catches.map(row => row[..]),
-    )
+  lake = june_lake(
+    counts.map(row => row[..]),
+    interviews.map(row => row[..]),
+    catches.map(row => row[..]),
   )
+  figures = results.figures(Grouping(lake))
   (figures[0].season, figures[1].season)
 }
 

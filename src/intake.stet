@@ -6,7 +6,7 @@ import ./calendar { DayType, GroupKey, Season }
 import ./sheet { Refusal }
 import ./shifts { ClockTime, Probability, Shift }
 import ./survey {
-  Catch, Group, Interview, Lake, PartySize, SampledDay, Trip, TripHours, WorkedShift,
+  Catch, MonthGroup, Interview, Lake, PartySize, SampledDay, Trip, TripHours, WorkedShift,
 }
 
 // The text of each file.
@@ -170,7 +170,7 @@ fn Intake.check_probabilities(self) {
   if not messages.is_empty() { fail sheet.Mistakes { messages } }
 }
 
-fn Intake.group_on(self, lake_name: Str, date: Date) -> edit Group fails Refusal {
+fn Intake.group_on(self, lake_name: Str, date: Date) -> edit MonthGroup fails Refusal {
   edit lake = @lake_named(lake_name)
   if not (lake.season.first_day <= date <= lake.season.last_day) {
     fail Refusal { reason: "{date} is outside the season at {lake.name}" }

@@ -1,5 +1,6 @@
 import ./draws
 import ./export
+import ./grouping { Grouping }
 
 const valid = Files {
   lakes: "lake,first_day,last_day\nMirror,2026-06-01,2026-06-30\n",
@@ -157,7 +158,8 @@ test "counts go to their own day's group, in any order" {
     Mirror,2026-06-01,AM,07:00,2
     mirror,2026-06-30,am,14:00,3
     """
-  groups = read_survey(Files { ..valid, counts, holidays: "date\n2026-06-19" })[0].groups.values()
+  lake = read_survey(Files { ..valid, counts, holidays: "date\n2026-06-19" })[0]
+  groups = Grouping(lake).groups
   expect groups.map(group => (group.sampled_days.size, group.worked_shifts().size))
     == [(2, 3), (1, 1)]
 }
@@ -229,7 +231,7 @@ const interviewed = Files {
 test "a catch joins its own day's interview, and a species has one spelling" {
   catches = catches_header + "Mirror,2026-06-02,1,Pike,0,1\nMirror,2026-06-01,2,PIKE,2,0\n"
   lake = read_survey(Files { ..interviewed, catches })[0]
-  weekdays = lake.groups.values()[0]
+  weekdays = Grouping(lake).groups[0]
   expect lake.species.keys() == ["Pike"]
   expect weekdays.interviews().map(interview => interview.catches.map(fish => fish.kept))
     == [[], [2], [0]]
@@ -254,7 +256,8 @@ test "names match whatever their case, in every file" {
 
 test "hours are rounded to four places" {
   interviews = interviews_header + "Mirror,2026-06-01,AM,1,1,1.66666,finished\n"
-  weekdays = read_survey(Files { ..interviewed, interviews })[0].groups.values()[0]
+  lake = read_survey(Files { ..interviewed, interviews })[0]
+  weekdays = Grouping(lake).groups[0]
   expect weekdays.interviews()[0].hours == 1.6667
 }
 

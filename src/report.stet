@@ -1,39 +1,40 @@
 // Lays out each lake's results for people to read.
 import unicode
-import ./calendar { GroupKey }
 import ./caveats
+import ./grouping { Grouping }
+import ./groups { Group }
 import ./results { Figure, Quantity }
-import ./survey { Group, Lake }
+import ./survey { Lake }
 import ./total { Total }
 
 const zero_error_note =
   "An error of 0.0 only means that the sampled days agreed, as when no such fish was seen."
 
 pub fn text(lakes: [Lake], shows_groups: Bool) -> Text {
-  lakes.flat_map(lake => sections(lake, shows_groups)).join("\n")
+  lakes.flat_map(lake => sections(Grouping(lake), shows_groups)).join("\n")
 }
 
-fn sections(lake: Lake, shows_groups: Bool) -> List<Text> {
+fn sections(grouping: Grouping, shows_groups: Bool) -> List<Text> {
   // Every table of totals keeps the rules, for the groups that its title names.
   claim before totals_table(group, totals) {
-    every (quantity, sum) in totals { results.is_honest_under(group, lake, sum, quantity) }
+    every (quantity, sum) in totals { results.is_honest_under(group, grouping, sum, quantity) }
   }
 
-  figures = results.figures(lake)
+  figures = results.figures(grouping)
   var blocks: List<Text> = [
-    heading(lake),
+    heading(grouping.lake),
     totals_table(none, figures.map(figure => (figure.quantity, figure.season))),
   ]
   if shows_groups {
-    for position, key in lake.groups.keys() {
+    for position, group in grouping.groups {
       totals = figures.map(figure => (figure.quantity, figure.by_group[position]))
-      blocks.push(totals_table(key, totals))
+      blocks.push(totals_table(group, totals))
     }
   }
 
-  blocks.push(samples_table(lake))
+  blocks.push(samples_table(grouping.groups))
 
-  var notes = caveats.for_lake(lake)
+  var notes = caveats.for_lake(grouping)
   if figures.any(figure => shows_zero_error(figure, shows_groups)) { notes.push(zero_error_note) }
   if not notes.is_empty() { blocks.push(notes.map(note => "* {note}\n").join("")) }
   blocks
@@ -64,13 +65,13 @@ fn heading(lake: Lake) -> Text {
 }
 
 // With no group, the totals are the season's.
-fn totals_table(group: GroupKey?, totals: [(Quantity, Total)]) -> Text {
+fn totals_table(group: read Group?, totals: [(Quantity, Total)]) -> Text {
   // Each total has a row, which shows that total.
   claim before table_of(_, rows) {
     rows == totals.map(((quantity, sum)) => total_row(quantity, sum))
   }
 
-  title = group.map(key => key.label()) else "Season"
+  title = group.map(named => named.label()) else "Season"
   rows = totals.map(((quantity, sum)) => total_row(quantity, sum))
   table_of([title, "Estimate", "Std. error", "95% margin", "Days covered"], rows)
 }
@@ -131,17 +132,17 @@ fn coverage(sum: Total) -> Text {
 
 fn number(value: F64) -> Text { value.to_fixed(1).with_commas() }
 
-fn samples_table(lake: Lake) -> Text {
+fn samples_table(groups: [Group]) -> Text {
   table_of(
     ["Group", "Days", "Sampled", "Counts", "Interviews", "No catch", "Interview hours"],
-    lake.groups.map((key, group) => samples_row(key.label(), group)),
+    groups.map(group => samples_row(group)),
   )
 }
 
-fn samples_row(group_label: Str, group: Group) -> List<Text> {
+fn samples_row(group: Group) -> List<Text> {
   interviews = group.interviews()
   [
-    group_label,
+    group.label(),
     "{group.dates.size}",
     "{group.sampled_days.size}",
     group.worked_shifts().sum(worked => worked.counts.size).with_commas(),

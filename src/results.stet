@@ -1,10 +1,11 @@
 // Works out all of a lake's figures, for any report to lay out.
 import unicode
-import ./calendar { GroupKey, season_length }
+import ./calendar { season_length }
 import ./estimate { Estimate }
 import ./expansion
+import ./grouping { Grouping }
+import ./groups { Group }
 import ./rates { Fate, Target }
-import ./survey { Group, Lake }
 import ./total { Part, Total }
 
 pub type Quantity = hours | fish(Target)
@@ -14,15 +15,16 @@ pub data Figure { quantity: Quantity, season: Total, by_group: List<Total> }
 
 // Lists hours, then fish kept, then fish released. The figure for all species is estimated on its
 // own, because species are caught together and their variances don't add.
-pub fn figures(lake: Lake) -> List<Figure> {
+pub fn figures(grouping: Grouping) -> List<Figure> {
   // No figure is missing.
   spec listed = result.map(found => found.quantity)
-  claim listed.has(:hours) and every fate: Fate { lists_catch(listed, fate, lake.species.keys()) }
+  claim listed.has(:hours)
+    and every fate: Fate { lists_catch(listed, fate, grouping.lake.species.keys()) }
 
-  claim every found in result { is_honest_figure(found, lake) }
-  claim every found in result { has_own_estimates(found, lake) }
+  claim every found in result { is_honest_figure(found, grouping) }
+  claim every found in result { has_own_estimates(found, grouping) }
 
-  species = lake.species.keys().sorted_by(name => unicode.name_key(name))
+  species = grouping.lake.species.keys().sorted_by(name => unicode.name_key(name))
   var quantities: List<Quantity> = [:hours]
   for done, fate in Fate.all {
     quantities.push(:fish(Target { fate, species: none }))
@@ -35,7 +37,7 @@ pub fn figures(lake: Lake) -> List<Figure> {
   }
 
   prove every fate: Fate { lists_catch(quantities, fate, species) }
-  found = quantities.map(quantity => figure(lake, quantity))
+  found = quantities.map(quantity => figure(grouping, quantity))
   prove found.map(one => one.quantity) == quantities
   found
 }
@@ -45,11 +47,11 @@ spec fn lists_catch(quantities: [Quantity], fate: Fate, species: [Text]) -> Bool
     and every name in species { quantities.has(:fish(Target { fate, species: name })) }
 }
 
-fn figure(lake: Lake, take quantity: Quantity) -> Figure {
-  claim result.quantity == old quantity and is_honest_figure(result, lake)
-  claim has_own_estimates(result, lake)
+fn figure(grouping: Grouping, take quantity: Quantity) -> Figure {
+  claim result.quantity == old quantity and is_honest_figure(result, grouping)
+  claim has_own_estimates(result, grouping)
 
-  parts = lake.groups.map((_, group) => Part {
+  parts = grouping.groups.map(group => Part {
     days: group.dates.size,
     estimate: estimate_of(group, quantity),
   })
@@ -57,7 +59,7 @@ fn figure(lake: Lake, take quantity: Quantity) -> Figure {
   season = total.add_up(parts)
   by_group = parts.map(part => total.add_up([part]))
 
-  spec groups = lake.groups.values()
+  spec groups = grouping.groups
   prove parts.size == groups.size
   prove every at, group in groups { is_share(parts[at], group, quantity) }
   proof shares_add_up(parts, groups, quantity, season)
@@ -78,8 +80,8 @@ fn figure(lake: Lake, take quantity: Quantity) -> Figure {
 }
 
 // The season adds up each group's estimate, once, and each group shows its own.
-spec fn has_own_estimates(found: Figure, lake: Lake) -> Bool {
-  groups = lake.groups.values()
+spec fn has_own_estimates(found: Figure, grouping: Grouping) -> Bool {
+  groups = grouping.groups
   is_sum_of(found.season, groups, found.quantity)
     and found.by_group.size == groups.size
     and every position, group in groups {
@@ -109,9 +111,9 @@ proof fn shares_add_up(parts: [Part], groups: [Group], quantity: Quantity, sum: 
     == groups.sum(group => if has_data(group, quantity) { group.dates.size } else { 0 })
 }
 
-pub spec fn is_honest_figure(found: Figure, lake: Lake) -> Bool {
-  groups = lake.groups.values()
-  found.season.days == season_length(lake.season)
+pub spec fn is_honest_figure(found: Figure, grouping: Grouping) -> Bool {
+  groups = grouping.groups
+  found.season.days == season_length(grouping.lake.season)
     and is_honest(found.season, groups, found.quantity)
     and found.by_group.size == groups.size
     and every position, group in groups {
@@ -134,9 +136,16 @@ pub spec fn is_honest(sum: Total, groups: [Group], quantity: Quantity) -> Bool {
 }
 
 // The same, for a total that's shown under this group's name, or with none, as the season's.
-pub spec fn is_honest_under(key: GroupKey?, lake: Lake, sum: Total, quantity: Quantity) -> Bool {
-  named = key else return is_honest(sum, lake.groups.values(), quantity)
-  lake.groups.get(named) is some(group) and is_honest(sum, [group], quantity)
+pub spec fn is_honest_under(
+  shown: read Group?,
+  grouping: Grouping,
+  sum: Total,
+  quantity: Quantity,
+) -> Bool {
+  named = shown else return is_honest(sum, grouping.groups, quantity)
+  any group in grouping.groups {
+    identical(group, named) and is_honest(sum, [group], quantity)
+  }
 }
 
 spec fn has_data(group: Group, quantity: Quantity) -> Bool {

@@ -29,7 +29,7 @@ test "every figure matches the model" (seed: u32) {
   lakes = intake.read_survey(survey.files())
   expect lakes.map(lake => lake.name) == survey.sites.map(site => site.name)
   for number, site in survey.sites {
-    found = figures(lakes[number])
+    found = figures(Grouping(lakes[number]))
     expect found.map(figure => measure_of(figure.quantity)) == model.measures(site)
     for figure in found {
       measure = measure_of(figure.quantity)
@@ -50,7 +50,7 @@ test "an interview with no catch never raises any figure, and leaves hours alone
   unlucky: Party,
 ) {
   var survey = draws.survey(seed)
-  before = figures(intake.read_survey(survey.files())[0])
+  before = figures(Grouping(intake.read_survey(survey.files())[0]))
   edit stratum =
     survey.sites[0].strata.first_where(found => not found.visits.is_empty()) else return
   edit visit = stratum.visits[Int(choice) % stratum.visits.size]
@@ -61,7 +61,7 @@ test "an interview with no catch never raises any figure, and leaves hours alone
     hauls: [],
   })
 
-  after = figures(intake.read_survey(survey.files())[0])
+  after = figures(Grouping(intake.read_survey(survey.files())[0]))
   expect after[0] == before[0]
   for position, found in after {
     value = found.season.value else panic("there's an interview")
@@ -103,7 +103,7 @@ const friday_and_saturday = intake.Files {
 }
 
 test "a night that runs into another group's morning isn't counted twice" {
-  hours = figures(intake.read_survey(friday_and_saturday)[0])[0]
+  hours = figures(Grouping(intake.read_survey(friday_and_saturday)[0]))[0]
 
   // There are 44 hours from 08:00 on Friday to 04:00 on Sunday.
   expect hours.season.value == 440.0
@@ -138,7 +138,7 @@ test "an angler who never leaves is credited with each minute that's in a shift,
 
   for number, lake in intake.read_survey(survey.files()) {
     hours = F64(minutes_in_shifts(survey.sites[number])) / 60.0
-    found = figures(lake)
+    found = figures(Grouping(lake))
     expect agrees(found[0].season.value, hours, 0.0)
     expect agrees(found[1].season.value, 2.0 * hours, 0.0)
   }

@@ -6,7 +6,7 @@ import ./shifts { Shift }
 pub type Lake {
   pub name: Text,
   pub readonly season: Season,
-  pub readonly groups: Map<GroupKey, Group>,
+  pub readonly groups: Map<GroupKey, MonthGroup>,
   pub species: Set<Text> = Set(),
 }
   // Every day of the season is in its own group.
@@ -32,9 +32,10 @@ pub type Lake {
     every date, _ in group.sampled_days { group.dates.has(date) }
   }
 
-pub fn Lake.group(self, key: GroupKey) -> edit Group? { @groups.get(key) }
+pub fn Lake.group(self, key: GroupKey) -> edit MonthGroup? { @groups.get(key) }
 
-pub data Group {
+// What was recorded for one type of day in one month.
+pub data MonthGroup {
   dates: List<Date>,
   shifts: Map<Text, Shift> = Map(),  // by the `unicode.name_key` of their names
   sampled_days: Map<Date, SampledDay> = Map(),
@@ -84,7 +85,7 @@ pub fn Lake.new(name: Str, take season: Season) -> Lake {
   unsorted = season.groups().entry_list()
   prove unsorted.all_distinct(entry => entry.key)
   calendar = unsorted.sorted_by(entry => (entry.key.month, Int(entry.key.day_type)))
-  groups = Map.of(calendar, entry => (entry.key, Group { dates: entry.value }))
+  groups = Map.of(calendar, entry => (entry.key, MonthGroup { dates: entry.value }))
   prove calendar.sum(entry => entry.value.size) == season_length(season)
   prove calendar.all_distinct(entry => entry.key)
   prove groups.size == calendar.size
@@ -119,22 +120,4 @@ fn Lake.mean_overrun(self, shift: Shift, dates: [Date]) -> F64 {
   }
 
   F64(minutes) / F64(dates.size)
-}
-
-pub fn Group.worked_shifts(self) -> List<read WorkedShift> {
-  var worked = List<read WorkedShift>()
-  for _, day in @sampled_days {
-    for _, shift in day.shifts { worked.push(shift) }
-  }
-
-  worked
-}
-
-pub fn Group.interviews(self) -> List<read Interview> {
-  var interviews = List<read Interview>()
-  for worked in @worked_shifts() {
-    for _, interview in worked.interviews { interviews.push(interview) }
-  }
-
-  interviews
 }

@@ -1,0 +1,47 @@
+// A group as it's estimated and reported: its days, and the samples that stand for them.
+import time { Date, YearMonth }
+import ./calendar { DayType, GroupKey }
+import ./survey { Interview, MonthGroup, WorkedShift }
+
+pub data Group {
+  months: List<YearMonth>,
+  day_type: DayType,
+  dates: List<Date>,
+  sampled_days: List<Sample>,
+}
+
+// A sampled day's worked shifts, and the month that it was drawn from.
+pub data Sample { month: read MonthGroup, shifts: read Map<Text, WorkedShift> }
+
+pub fn Group.new(key: GroupKey, month: MonthGroup) -> Group {
+  from month
+
+  Group {
+    months: [key.month],
+    day_type: key.day_type,
+    dates: month.dates,
+    sampled_days: month.sampled_days.map((_, day) => Sample { month, shifts: day.shifts }),
+  }
+}
+
+pub fn Group.months_label(self) -> Text { @months.map(month => "{month}").join("+") }
+
+pub fn Group.label(self) -> Text { "{@months_label()} {@day_type.name}s" }
+
+pub fn Group.worked_shifts(self) -> List<read WorkedShift> {
+  var worked = List<read WorkedShift>()
+  for day in @sampled_days {
+    for _, shift in day.shifts { worked.push(shift) }
+  }
+
+  worked
+}
+
+pub fn Group.interviews(self) -> List<read Interview> {
+  var interviews = List<read Interview>()
+  for worked in @worked_shifts() {
+    for _, interview in worked.interviews { interviews.push(interview) }
+  }
+
+  interviews
+}
