@@ -7,6 +7,7 @@ import ./rates { Target }
 
 // The CSV shows these names, in this order.
 pub table Kind      | is_only_about_catch: Bool {
+  merged            | false
   not_sampled       | false
   one_day           | false
   same_hours        | false
@@ -42,6 +43,15 @@ pub fn for_group(group: Group) -> List<Caveat> {
   hours = expansion.hours_fished(group)
   fish = expansion.fish_caught(group, Target { fate: :kept, species: none })
   var caveats = List<Caveat>()
+  if group.is_merged() {
+    caveats.push(
+      Caveat(
+        :merged,
+        "merged, since a month was too thin alone, so its error includes the difference between months.",
+      )
+    )
+  }
+
   if hours is :error_unknown(_) {
     caveats.push(Caveat(:one_day, "only one day was sampled, so its error is unknown."))
   }
@@ -52,17 +62,7 @@ pub fn for_group(group: Group) -> List<Caveat> {
     )
   }
 
-  for _, shift in group.sampled_days[0].month.shifts {
-    if shift.overrun > 0.0 {
-      caveats.push(
-        Caveat(
-          :night_shortened,
-          "{shift.name} runs into the next day's shifts, and leaves those hours to them.",
-        )
-      )
-    }
-  }
-
+  caveats += for_nights(group)
   if fish is :unestimated {
     caveats.push(
       Caveat(
@@ -83,6 +83,23 @@ pub fn for_group(group: Group) -> List<Caveat> {
   }
 
   caveats + for_shifts(group)
+}
+
+// A shift is named once, however many of the group's months shorten it.
+fn for_nights(group: Group) -> List<Caveat> {
+  var shortened = Map<Text, Text>()
+  for day in group.sampled_days {
+    for key, shift in day.month.shifts {
+      if shift.overrun > 0.0 and not shortened.has(key) { shortened[key] = shift.name }
+    }
+  }
+
+  shortened.map((_, name) => {
+    Caveat(
+      :night_shortened,
+      "{name} runs into the next day's shifts, and leaves those hours to them.",
+    )
+  })
 }
 
 fn for_shifts(group: Group) -> List<Caveat> {

@@ -51,3 +51,9 @@ pub fn mean(values: [F64]) -> F64 {
 
   values.sum() / F64(values.size)
 }
+
+pub data Weighted { value: F64, weight: F64 }
+
+pub fn weighted_mean(items: [Weighted]) -> F64 {
+  items.sum(item => item.weight * item.value) / items.sum(item => item.weight)
+}

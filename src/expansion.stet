@@ -1,6 +1,6 @@
 // Expands a group's samples: from counts to a shift, from shifts to a day, and from days to the
 // whole group.
-import ./estimate { Estimate, jackknife, mean }
+import ./estimate { Estimate, Weighted, jackknife, mean, weighted_mean }
 import ./groups { Group, Sample }
 import ./rates { Tally, Target, effort_of }
 import ./shifts
@@ -12,11 +12,12 @@ pub fn hours_fished(group: Group) -> Estimate {
   claim if group.sampled_days.size == 1 { result is :error_unknown(_) }
   claim if group.sampled_days.size >= 2 { result is :measured(_) }
 
-  days = group.sampled_days.map(day => {
-    day_factor(day) * day.shifts.map((_, worked) => shift_hours(worked)).sum()
+  days = group.sampled_days.map(day => Weighted {
+    value: day_factor(day) * day.shifts.map((_, worked) => shift_hours(worked)).sum(),
+    weight: day_weight(group, day),
   })
 
-  jackknife(days, kept => F64(group.dates.size) * mean(kept))
+  jackknife(days, kept => F64(group.dates.size) * weighted_mean(kept))
 }
 
 pub fn fish_caught(group: Group, target: Target) -> Estimate {
@@ -29,7 +30,7 @@ pub fn fish_caught(group: Group, target: Target) -> Estimate {
     days.sum(day => day.interviews.effort) == group.sampled_days.sum(day => day_effort(day))
   }
 
-  days = group.sampled_days.map(day => day_catch(day, target))
+  days = group.sampled_days.map(day => day_catch(group, day, target))
 
   // With interviews on two days, some remain whichever day is left out.
   spec interviewed_days = days.count(day => day.interviews.effort > 0)
@@ -77,6 +78,7 @@ spec fn shift_effort(worked: WorkedShift) -> Int {
 // fishing at the group's rate. That's kept apart so that the rate is worked out afresh when a day
 // is left out, and its error becomes part of the estimate's.
 data DayCatch {
+  weight: F64,
   fish: F64 = 0.0,
   borrowing_hours: F64 = 0.0,
   interviews: Tally = Tally {},
@@ -92,7 +94,7 @@ pub fn borrows_rate(worked: WorkedShift) -> Bool {
   shift_hours(worked) > 0.0 and interviews.hours() < hours_for_own_rate
 }
 
-fn day_catch(day: Sample, target: Target) -> DayCatch {
+fn day_catch(group: Group, day: Sample, target: Target) -> DayCatch {
   // Every interview of the day adds its effort, once.
   claim result.interviews.effort == day_effort(day)
   claim result.has_anglers == has_anglers(day)
@@ -104,7 +106,7 @@ fn day_catch(day: Sample, target: Target) -> DayCatch {
   }
 
   factor = day_factor(day)
-  var sum = DayCatch {}
+  var sum = DayCatch { weight: day_weight(group, day) }
   for _, worked in day.shifts {
     fished = factor * shift_hours(worked)
     interviews = rates.tally(worked.interviews.values(), target)
@@ -127,8 +129,9 @@ fn mean_daily_catch(days: [DayCatch]) -> F64? {
 
   if not days.any(day => day.has_anglers) { return 0.0 }
 
-  fish = mean(days.map(day => day.fish))
-  borrowing_hours = mean(days.map(day => day.borrowing_hours))
+  fish = weighted_mean(days.map(day => Weighted { value: day.fish, weight: day.weight }))
+  borrowing_hours =
+    weighted_mean(days.map(day => Weighted { value: day.borrowing_hours, weight: day.weight }))
   fish + borrowing_hours * try rates.pooled(days.map(day => day.interviews)).rate()
 }
 
@@ -143,4 +146,10 @@ fn shift_hours(worked: WorkedShift) -> F64 {
 fn day_factor(day: Sample) -> F64 {
   worked = day.shifts.map((_, worked) => worked.shift)
   F64(shifts.total_probability(day.month.shifts.values())) / F64(shifts.total_probability(worked))
+}
+
+// A sampled day stands for its share of its own month's days. Within one month those are equal, and
+// a weight of 1 keeps the mean free of any further rounding.
+fn day_weight(group: Group, day: Sample) -> F64 {
+  if group.is_merged() { F64(day.month.dates.size) / F64(day.month.sampled_days.size) } else { 1.0 }
 }

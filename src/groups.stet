@@ -1,4 +1,5 @@
-// A group as it's estimated and reported: its days, and the samples that stand for them.
+// A group as it's estimated and reported: one type of day in one month, or in several that were
+// merged.
 import time { Date, YearMonth }
 import ./calendar { DayType, GroupKey }
 import ./survey { Interview, MonthGroup, WorkedShift }
@@ -23,6 +24,16 @@ pub fn Group.new(key: GroupKey, month: MonthGroup) -> Group {
     sampled_days: month.sampled_days.map((_, day) => Sample { month, shifts: day.shifts }),
   }
 }
+
+pub fn Group.merge(edit self, take later: Group) {
+  from later
+
+  @months.extend(later.months)
+  @dates.extend(later.dates)
+  @sampled_days.extend(later.sampled_days)
+}
+
+pub fn Group.is_merged(self) -> Bool { @months.size > 1 }
 
 pub fn Group.months_label(self) -> Text { @months.map(month => "{month}").join("+") }
 
