@@ -12,7 +12,7 @@ const header: List<Text> = [
   "standard_error", "margin_95", "standard_error_at_least", "days", "days_covered", "notes",
 ]
 
-pub fn to_csv(lakes: [Lake]) -> Text {
+pub fn to_csv(lakes: [Lake], merges_thin: Bool = false) -> Text {
   // Every row but the header shows a total that keeps the rules, for the groups that it names.
   claim before csv.Writer.write_row(_, cells) { cells == header or last row returned cells }
   claim before row(grouping, group, quantity, sum, _) {
@@ -27,7 +27,7 @@ pub fn to_csv(lakes: [Lake]) -> Text {
   var writer = csv.Writer.for_people(',', line_ending: :lf)
   writer.write_row(header)
   for lake in lakes {
-    grouping = Grouping(lake)
+    grouping = Grouping(lake, merges_thin)
     figures = results.figures(grouping)
     group_kinds = grouping.groups.map(group => caveats.for_group(group).map(caveat => caveat.kind))
     season_kinds = Kind.all.filter(kind => group_kinds.any(kinds => kinds.has(kind)))

@@ -14,6 +14,12 @@ pub data Group {
 // A sampled day's worked shifts, and the month that it was drawn from.
 pub data Sample { month: read MonthGroup, shifts: read Map<Text, WorkedShift> }
 
+pub fn Sample.has_anglers(self) -> Bool { @shifts.any((_, worked) => worked.has_anglers()) }
+
+pub fn Sample.has_interviews(self) -> Bool {
+  @shifts.any((_, worked) => not worked.interviews.is_empty())
+}
+
 pub fn Group.new(key: GroupKey, month: MonthGroup) -> Group {
   from month
 
@@ -38,6 +44,14 @@ pub fn Group.is_merged(self) -> Bool { @months.size > 1 }
 pub fn Group.months_label(self) -> Text { @months.map(month => "{month}").join("+") }
 
 pub fn Group.label(self) -> Text { "{@months_label()} {@day_type.name}s" }
+
+pub fn Group.interviewed_days(self) -> Int { @sampled_days.count(day => day.has_interviews()) }
+
+// Whether a day has to borrow its whole catch rate, and fewer than two days have one to lend.
+pub fn Group.lacks_interviews(self) -> Bool {
+  @interviewed_days() < 2
+    and @sampled_days.any(day => day.has_anglers() and not day.has_interviews())
+}
 
 pub fn Group.worked_shifts(self) -> List<read WorkedShift> {
   var worked = List<read WorkedShift>()

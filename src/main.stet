@@ -1,4 +1,4 @@
-// creel FOLDER [--format summary|groups|csv]
+// creel FOLDER [--format summary|groups|csv] [--merge-thin]
 //
 // Reads a survey's CSV files from the folder, and prints each lake's estimates.
 import cli
@@ -13,11 +13,14 @@ data Options {
   // holds lakes.csv, shifts.csv, counts.csv, interviews.csv, catches.csv and any holidays.csv
   folder: cli.File,
   format: Format = :summary,  // season totals, those and each group's, or all of that as CSV
+  merge_thin: Bool,           // merge months that were sampled too thinly to have a margin
 }
 
 type Format = summary | groups | csv
 
-Options is cli.Cli { folder as "FOLDER", format as "--format" }
+Options is cli.Cli {
+  folder as "FOLDER", format as "--format", merge_thin as "--merge-thin"
+}
 
 fn read_files(folder: Path) -> intake.Files {
   intake.Files {
@@ -46,10 +49,11 @@ fn main() -> u8 {
   // After reading a survey, it exits with 0 only if it printed a whole report of it, and no more.
   claim if result == 0 {
     every intake.read_survey(_) returned lakes {
-      io.printed() is some(out)
-        and (out == report.text(lakes, shows_groups: false).bytes
-          or out == report.text(lakes, shows_groups: true).bytes
-          or out == export.to_csv(lakes).bytes)
+      io.printed() is some(out) and any merges_thin: Bool {
+        out == report.text(lakes, shows_groups: false, merges_thin: merges_thin).bytes
+          or out == report.text(lakes, shows_groups: true, merges_thin: merges_thin).bytes
+          or out == export.to_csv(lakes, merges_thin).bytes
+      }
     }
   }
 
@@ -61,9 +65,9 @@ fn main() -> u8 {
   }
 
   output = match options.format {
-    :summary => report.text(lakes, shows_groups: false)
-    :groups => report.text(lakes, shows_groups: true)
-    :csv => export.to_csv(lakes)
+    :summary => report.text(lakes, shows_groups: false, merges_thin: options.merge_thin)
+    :groups => report.text(lakes, shows_groups: true, merges_thin: options.merge_thin)
+    :csv => export.to_csv(lakes, options.merge_thin)
   }
 
   io.with_stdout(print => print(output)) catch e {

@@ -1,5 +1,6 @@
 // These tests run the real main on a simulated machine.
 import server/scenarios { CommandResult, run_command, start_command, write_file }
+import ./fixtures
 
 // Runs a test's commands on a machine that has the sample survey in the folder `survey`.
 fn with_sample(scene: fn()) {
@@ -128,10 +129,14 @@ test "minutes that were typed as hours are refused" with scenarios {
   })
 }
 
-fn expect_csv(files: intake.Files, rows: Str) {
+fn expect_csv(files: intake.Files, rows: Str, options: Str = "--format csv") {
   header = "lake,level,month,day_type,measure,species,status,estimate,"
     + "standard_error,margin_95,standard_error_at_least,days,days_covered,notes"
-  expect_run(files, "--format csv", CommandResult { stdout: "{header}\n{rows}\n" })
+  expect_run(files, options, CommandResult { stdout: "{header}\n{rows}\n" })
+}
+
+fn expect_merged_csv(files: intake.Files, rows: Str) {
+  expect_csv(files, rows, "--format csv --merge-thin")
 }
 
 test "the CSV warns of a catch of zero where a clerk saw fish" with scenarios {
@@ -319,4 +324,43 @@ test "one holiday in a year that a season touches is enough, even outside it" wi
 
     """
   expect_run(files, "", CommandResult { stdout: report })
+}
+
+test "two lone days are merged, but only with --merge-thin" with scenarios {
+  files = fixtures.pond(
+    "06-29",
+    "07-03",
+    ["06-29,Day,10:00,2", "07-02,Day,10:00,4"],
+    ["06-29,Day,1,1,2,finished", "07-02,Day,1,1,4,finished"],
+    ["06-29,1,Bass,2,0", "07-02,1,Bass,3,4"],
+  )
+  expect_merged_csv(files, """
+    Pond,season,,,hours,,complete,160.00,50.00,635.30,,5,5,merged
+    Pond,season,,,kept,,complete,130.00,25.00,317.65,,5,5,merged
+    Pond,season,,,kept,Bass,complete,130.00,25.00,317.65,,5,5,merged
+    Pond,season,,,released,,complete,120.00,100.00,1270.60,,5,5,merged
+    Pond,season,,,released,Bass,complete,120.00,100.00,1270.60,,5,5,merged
+    Pond,group,2026-06+2026-07,weekday,hours,,complete,160.00,50.00,635.30,,5,5,merged
+    Pond,group,2026-06+2026-07,weekday,kept,,complete,130.00,25.00,317.65,,5,5,merged
+    Pond,group,2026-06+2026-07,weekday,kept,Bass,complete,130.00,25.00,317.65,,5,5,merged
+    Pond,group,2026-06+2026-07,weekday,released,,complete,120.00,100.00,1270.60,,5,5,merged
+    Pond,group,2026-06+2026-07,weekday,released,Bass,complete,120.00,100.00,1270.60,,5,5,merged
+    """)
+  expect_csv(files, """
+    Pond,season,,,hours,,complete,160.00,,,,5,5,one_day
+    Pond,season,,,kept,,complete,130.00,,,,5,5,one_day
+    Pond,season,,,kept,Bass,complete,130.00,,,,5,5,one_day
+    Pond,season,,,released,,complete,120.00,,,,5,5,one_day
+    Pond,season,,,released,Bass,complete,120.00,,,,5,5,one_day
+    Pond,group,2026-06,weekday,hours,,complete,40.00,,,,2,2,one_day
+    Pond,group,2026-06,weekday,kept,,complete,40.00,,,,2,2,one_day
+    Pond,group,2026-06,weekday,kept,Bass,complete,40.00,,,,2,2,one_day
+    Pond,group,2026-06,weekday,released,,complete,0.00,,,,2,2,one_day
+    Pond,group,2026-06,weekday,released,Bass,complete,0.00,,,,2,2,one_day
+    Pond,group,2026-07,weekday,hours,,complete,120.00,,,,3,3,one_day
+    Pond,group,2026-07,weekday,kept,,complete,90.00,,,,3,3,one_day
+    Pond,group,2026-07,weekday,kept,Bass,complete,90.00,,,,3,3,one_day
+    Pond,group,2026-07,weekday,released,,complete,120.00,,,,3,3,one_day
+    Pond,group,2026-07,weekday,released,Bass,complete,120.00,,,,3,3,one_day
+    """)
 }

@@ -10,8 +10,8 @@ import ./total { Total }
 const zero_error_note =
   "An error of 0.0 only means that the sampled days agreed, as when no such fish was seen."
 
-pub fn text(lakes: [Lake], shows_groups: Bool) -> Text {
-  lakes.flat_map(lake => sections(Grouping(lake), shows_groups)).join("\n")
+pub fn text(lakes: [Lake], shows_groups: Bool, merges_thin: Bool = false) -> Text {
+  lakes.flat_map(lake => sections(Grouping(lake, merges_thin), shows_groups)).join("\n")
 }
 
 fn sections(grouping: Grouping, shows_groups: Bool) -> List<Text> {
