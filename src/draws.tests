@@ -27,13 +27,14 @@ pub data Haul { species: Text, kept: Int, released: Int }
 pub const species: List<Text> = ["bass", "Perch", "pike"]
 
 // The seasons may cross a new year and a leap day, and the holidays may fall anywhere.
-pub fn survey(seed: u32) -> Survey {
+// Long seasons touch up to six months, which leaves room for several merges.
+pub fn survey(seed: u32, is_long: Bool = false) -> Survey {
   var rng = random.new(seed)
   opening = Date.parse("2027-12-20") else panic("that's a date")
   var holidays = List.filled_by(rng.below(8), _ => later(opening, rng.below(90)))
   sites = List.filled_by(1 + rng.below(3), number => {
     first_day = later(opening, rng.below(45))
-    last_day = later(first_day, rng.below(50))
+    last_day = later(first_day, rng.below(if is_long { 140 } else { 50 }))
     strata = draw_strata(edit rng, first_day.through(last_day), holidays)
     Site { name: "Lake {9 - number}", first_day, last_day, strata }
   })

@@ -44,26 +44,26 @@ fn number_in(cell: Str) -> F64? {
 }
 
 test "every row matches the model" (seed: u32) {
-  survey = draws.survey(seed)
+  merges_thin = each(false, true)
+  survey = draws.survey(seed, is_long: merges_thin)
   var expected = List<(Text, Answer)>()
   for site in survey.sites {
     measures = model.measures(site)
+    groups = model.groups(site, merges_thin)
     for measure in measures {
       labels = "{site.name},season,,,{measure.name},{measure.species}"
-      expected.push((labels, model.answer(site.strata, measure)))
+      expected.push((labels, model.answer(groups, measure)))
     }
 
-    for stratum in site.strata {
-      place = "{site.name},group,{stratum.year}-{stratum.month.zero_pad(2)},{stratum.day_type}"
+    for months in groups {
+      place = "{site.name},group,{model.months_label(months)},{months[0].day_type}"
       for measure in measures {
-        expected.push(
-          ("{place},{measure.name},{measure.species}", model.answer([stratum], measure))
-        )
+        expected.push(("{place},{measure.name},{measure.species}", model.answer([months], measure)))
       }
     }
   }
 
-  lines = to_csv(intake.read_survey(survey.files())).lines().map(line => "{line}")
+  lines = to_csv(intake.read_survey(survey.files()), merges_thin).lines().map(line => "{line}")
   expect lines[0]
     == "lake,level,month,day_type,measure,species,status,estimate,"
       + "standard_error,margin_95,standard_error_at_least,days,days_covered,notes"
@@ -84,6 +84,7 @@ test "every row matches the model" (seed: u32) {
 
 // The CSV's words in order, each with a phrase of its note in the text report.
 table Word          | phrase: Str                         | is_on_hours: Bool {
+  merged            | "merged, since"                     | true
   not_sampled       | "no day was sampled"                | true
   one_day           | "only one day was sampled"          | true
   same_hours        | "gave the same hours"               | true
@@ -95,8 +96,8 @@ table Word          | phrase: Str                         | is_on_hours: Bool {
 }
 
 // Each note that the text report gives a group, as the group's label and the note's word.
-fn notes_in_text(lake: Lake) -> List<(Text, Word)> {
-  report.text([lake], shows_groups: true).lines().filter_map(line => {
+fn notes_in_text(lake: Lake, merges_thin: Bool) -> List<(Text, Word)> {
+  report.text([lake], shows_groups: true, merges_thin: merges_thin).lines().filter_map(line => {
     (label, note) = (try line.strip_prefix("* ")).cut(':')
     wording = try note
     word = Word.all.first_where(known => wording.contains(known.phrase))
@@ -106,9 +107,11 @@ fn notes_in_text(lake: Lake) -> List<(Text, Word)> {
 }
 
 test "each row has just the warnings that the text report gives its groups" (seed: u32) {
-  for lake in intake.read_survey(draws.survey(seed).files()) {
-    given = notes_in_text(lake)
-    for cells in csv.rows(to_csv([lake]), ',')[1..] {
+  merges_thin = each(false, true)
+  survey = draws.survey(seed, is_long: merges_thin)
+  for lake in intake.read_survey(survey.files()) {
+    given = notes_in_text(lake, merges_thin)
+    for cells in csv.rows(to_csv([lake], merges_thin), ',')[1..] {
       is_season = cells[1] == "season"
       expected = Word.all
         .filter(word => word.is_on_hours or cells[4] != "hours")
@@ -124,15 +127,20 @@ test "each row has just the warnings that the text report gives its groups" (see
 }
 
 test "no error is shown as zero without a warning" (seed: u32) {
-  for cells in csv.rows(to_csv(intake.read_survey(draws.survey(seed).files())), ',') {
+  merges_thin = each(false, true)
+  survey = draws.survey(seed, is_long: merges_thin)
+  for cells in csv.rows(to_csv(intake.read_survey(survey.files()), merges_thin), ',') {
     if cells[8..11].has("0.00") { expect cells[13].ends_with("zero_error") }
   }
 }
 
 test "the random surveys have every kind of note" {
+  merges_thin = each(false, true)
   given = List
-    .filled_by(40, seed => draws.survey(u32(seed)))
+    .filled_by(40, seed => draws.survey(u32(seed), is_long: merges_thin))
     .flat_map(survey => intake.read_survey(survey.files()))
-    .flat_map(lake => notes_in_text(lake))
-  expect Word.all.all(word => given.any(((_, noted)) => noted == word))
+    .flat_map(lake => notes_in_text(lake, merges_thin))
+  for word in Word.all {
+    expect given.any(((_, noted)) => noted == word) == (merges_thin or word != :merged)
+  }
 }

@@ -1,5 +1,6 @@
 // A plain model of the method in README.md, which calls none of the code.
 import math { pi }
+import time { Date }
 import ./draws { Party, Site, Slot, Stratum, Visit }
 
 // `name` is hours, kept or released. A blank `species` is all of them.
@@ -54,10 +55,23 @@ fn length(stratum: Stratum, slot: Slot) -> F64 {
   F64(slot.minutes * stratum.dates.size - shared) / F64(60 * stratum.dates.size)
 }
 
-// The total for a group, from some of its visits.
-fn total(stratum: Stratum, visits: [Visit], measure: Measure) -> F64? {
+// The total for a group of one or more months, without any day that's `left_out`.
+fn total(months: [Stratum], measure: Measure, left_out: Date? = none) -> F64? {
+  visits = all_visits(months).filter(visit => visit.date != left_out)
   if visits.is_empty() { return none }
   everyone = visits.flat_map(visit => visit.parties)
+  var sum = 0.0, weights = 0.0
+  for stratum in months {
+    own_visits = stratum.visits.filter(visit => visit.date != left_out)
+    day_weight = F64(stratum.dates.size) / F64(sampled_days(stratum.visits))
+    weights += day_weight * F64(sampled_days(own_visits))
+    sum += day_weight * try sum_of_days(stratum, own_visits, everyone, measure)
+  }
+
+  F64(days_in(months)) * sum / weights
+}
+
+fn sum_of_days(stratum: Stratum, visits: [Visit], everyone: [Party], measure: Measure) -> F64? {
   var sum = 0.0
   for visit in visits {
     worked = visits.filter(other => other.date == visit.date).sum(other => other.slot.percent)
@@ -76,32 +90,76 @@ fn total(stratum: Stratum, visits: [Visit], measure: Measure) -> F64? {
     sum += hours * (1.0 - trust) * rate(everyone, measure)
   }
 
-  F64(stratum.dates.size) * sum / F64(sampled_days(visits))
+  sum
 }
+
+fn all_visits(months: [Stratum]) -> List<Visit> { months.flat_map(stratum => stratum.visits) }
+
+fn days_in(months: [Stratum]) -> Int { months.sum(stratum => stratum.dates.size) }
 
 fn sampled_days(visits: [Visit]) -> Int { Set.of(visits.map(visit => visit.date)).size }
 
-fn variance(stratum: Stratum, measure: Measure) -> F64? {
+fn variance(months: [Stratum], measure: Measure) -> F64? {
   var totals = List<F64>()
-  for date in Set.of(stratum.visits.map(visit => visit.date)) {
-    totals.push(try total(stratum, stratum.visits.filter(visit => visit.date != date), measure))
+  for date in Set.of(all_visits(months).map(visit => visit.date)) {
+    totals.push(try total(months, measure, left_out: date))
   }
 
   n = F64(totals.size)
   (n - 1.0) / n * totals.sum(one => (one - totals.sum() / n).powi(2))
 }
 
+// The months of each group that a report should show.
+pub fn groups(site: Site, merges_thin: Bool = false) -> List<List<Stratum>> {
+  var found: List<List<Stratum>> = site.strata.map(stratum => List.filled(1, stratum))
+  while merges_thin and next_merge(site, found) is some((earlier, later)) {
+    months = found.remove(later)
+    found[earlier].extend(months)
+  }
+
+  found
+}
+
+// The positions of the earliest thin group that can be merged and of its partner, in order.
+fn next_merge(site: Site, found: [List<Stratum>]) -> (Int, Int)? {
+  for position, months in found {
+    if not is_thin(site, months) { continue }
+    partners = List.filled_by(found.size, other => other).filter(other => {
+      found[other][0].day_type == months[0].day_type and not all_visits(found[other]).is_empty()
+    })
+
+    if partners.first_where(other => other > position) is some(next) { return (position, next) }
+    if partners.last_where(other => other < position) is some(last) { return (last, position) }
+  }
+
+  none
+}
+
+fn is_thin(site: Site, months: [Stratum]) -> Bool {
+  sampled = sampled_days(all_visits(months))
+  if sampled < 2 { return sampled == 1 }
+
+  season = all_visits(site.strata.filter(stratum => stratum.day_type == months[0].day_type))
+  kept = Measure { name: "kept" }
+  sampled_days(season.filter(visit => not visit.parties.is_empty())) >= 2
+    and (total(months, kept) is none or variance(months, kept) is none)
+}
+
+pub fn months_label(months: [Stratum]) -> Text {
+  months.map(stratum => "{stratum.year}-{stratum.month.zero_pad(2)}").join("+")
+}
+
 // Pass one group for its own answer, or all of a lake's for the season's.
-pub fn answer(strata: [Stratum], measure: Measure) -> Answer {
-  var found = Answer { days: strata.sum(stratum => stratum.dates.size), days_covered: 0 }
+pub fn answer(added: [List<Stratum>], measure: Measure) -> Answer {
+  var found = Answer { days: added.sum(months => days_in(months)), days_covered: 0 }
   var variances = 0.0, spread = 0.0, is_error_known = true
-  for stratum in strata {
-    value = total(stratum, stratum.visits, measure) else continue
+  for months in added {
+    value = total(months, measure) else continue
     found.value = (found.value else 0.0) + value
-    found.days_covered += stratum.dates.size
-    if variance(stratum, measure) is some(part) {
+    found.days_covered += days_in(months)
+    if variance(months, measure) is some(part) {
       variances += part
-      spread += part * part / F64(sampled_days(stratum.visits) - 1)
+      spread += part * part / F64(sampled_days(all_visits(months)) - 1)
     } else {
       is_error_known = false
     }

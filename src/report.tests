@@ -77,20 +77,21 @@ fn expect_row(cells: [Text], measure: Measure, answer: Answer) {
     }
 }
 
-fn expect_totals(rows: [List<Text>], site: Site, strata: [Stratum]) {
+fn expect_totals(rows: [List<Text>], site: Site, groups: [List<Stratum>]) {
   measures = model.measures(site)
   expect rows.size == measures.size
   for position, measure in measures {
-    expect_row(rows[position], measure, model.answer(strata, measure))
+    expect_row(rows[position], measure, model.answer(groups, measure))
   }
 }
 
-fn expect_samples(cells: [Text], stratum: Stratum) {
-  parties = stratum.visits.flat_map(visit => visit.parties)
+fn expect_samples(cells: [Text], months: [Stratum]) {
+  visits = months.flat_map(month => month.visits)
+  parties = visits.flat_map(visit => visit.parties)
   expect cells[1..6].map(cell => cell.to_int() else panic("it's a count")) == [
-    stratum.dates.size,
-    Set.of(stratum.visits.map(visit => visit.date)).size,
-    stratum.visits.sum(visit => visit.counts.size),
+    months.sum(month => month.dates.size),
+    Set.of(visits.map(visit => visit.date)).size,
+    visits.sum(visit => visit.counts.size),
     parties.size,
     parties.count(party => party.hauls.sum(haul => haul.kept + haul.released) == 0),
   ]
@@ -99,35 +100,46 @@ fn expect_samples(cells: [Text], stratum: Stratum) {
 }
 
 test "every table matches the model, and each gap has its note" (seed: u32) {
-  survey = draws.survey(seed)
+  merges_thin = each(false, true)
+  survey = draws.survey(seed, is_long: merges_thin)
   lakes = intake.read_survey(survey.files())
   for number, site in survey.sites {
-    report = text([lakes[number]], shows_groups: true)
+    report = text([lakes[number]], shows_groups: true, merges_thin: merges_thin)
     holidays = site.first_day.through(site.last_day).filter(date => survey.holidays.has(date))
     listed = if holidays.is_empty() { "none" } else { holidays.map(date => "{date}").join(", ") }
     expect report.lines()[1] == "Holidays counted as weekend days: {listed}"
 
-    expect_totals(table_in(report, "Season"), site, site.strata)
+    groups = model.groups(site, merges_thin)
+    expect_totals(table_in(report, "Season"), site, groups)
     samples = table_in(report, "Group")
-    expect samples.size == site.strata.size
-    for position, stratum in site.strata {
-      title = "{stratum.year}-{stratum.month.zero_pad(2)} {stratum.day_type}s"
-      expect_totals(table_in(report, title), site, [stratum])
+    expect samples.size == groups.size
+    for position, months in groups {
+      title = "{model.months_label(months)} {months[0].day_type}s"
+      expect_totals(table_in(report, title), site, [months])
       expect samples[position][0] == title
-      expect_samples(samples[position], stratum)
+      expect_samples(samples[position], months)
 
-      sampled = Set.of(stratum.visits.map(visit => visit.date)).size
-      fish = model.answer([stratum], Measure { name: "kept" })
+      sampled = Set.of(months.flat_map(month => month.visits).map(visit => visit.date)).size
+      fish = model.answer([months], Measure { name: "kept" })
       expect report.contains("* {title}: unestimated") == (sampled == 0)
       expect report.contains("* {title}: only one day") == (sampled == 1)
       expect report.contains("* {title}: catch is unestimated")
         == (sampled > 0 and fish.value is none)
       expect report.contains("* {title}: all of its interviews are from one day")
         == (sampled > 1 and fish.value is not none and fish.standard_error is none)
-      for slot in stratum.slots {
-        overruns = stratum.next_slots.any(next => slot.start + slot.minutes > 1440 + next.start)
+      shortened = months.flat_map(month => month.slots.filter(slot => {
+        month.next_slots.any(next => slot.start + slot.minutes > 1440 + next.start)
+      }))
+
+      for slot in months.flat_map(month => month.slots) {
+        overruns = shortened.any(night => night.name == slot.name)
         expect report.contains("* {title}: {slot.name} runs into") == (sampled > 0 and overruns)
       }
+
+      notes = report.lines().filter(line => line.starts_with("* {title}: "))
+      expect notes.find_where(note => note.contains("merged, since"))
+        == if months.size > 1 { some(0) } else { none }
+      expect notes.all(note => report.count(note) == 1)
     }
 
     shows_zero = report.lines().any(line => line.words().list().join(" ").contains(" 0.0 ±"))

@@ -25,18 +25,20 @@ fn expect_answer(found: Total, expected: Answer) {
 }
 
 test "every figure matches the model" (seed: u32) {
-  survey = draws.survey(seed)
+  merges_thin = each(false, true)
+  survey = draws.survey(seed, is_long: merges_thin)
   lakes = intake.read_survey(survey.files())
   expect lakes.map(lake => lake.name) == survey.sites.map(site => site.name)
   for number, site in survey.sites {
-    found = figures(Grouping(lakes[number]))
+    found = figures(Grouping(lakes[number], merges_thin))
+    groups = model.groups(site, merges_thin)
     expect found.map(figure => measure_of(figure.quantity)) == model.measures(site)
     for figure in found {
       measure = measure_of(figure.quantity)
-      expect_answer(figure.season, model.answer(site.strata, measure))
-      expect figure.by_group.size == site.strata.size
-      for position, stratum in site.strata {
-        expect_answer(figure.by_group[position], model.answer([stratum], measure))
+      expect_answer(figure.season, model.answer(groups, measure))
+      expect figure.by_group.size == groups.size
+      for position, months in groups {
+        expect_answer(figure.by_group[position], model.answer([months], measure))
       }
     }
   }
@@ -73,7 +75,7 @@ test "the random surveys have every kind of season" {
   seasons = List
     .filled_by(40, seed => draws.survey(u32(seed)))
     .flat_map(survey => survey.sites.filter(site => site.strata.size > 2))
-    .map(site => model.answer(site.strata, Measure { name: "kept" }))
+    .map(site => model.answer(model.groups(site), Measure { name: "kept" }))
   expect seasons.any(season => season.value is none)
   expect seasons.any(season => season.lower_bound is not none)
   expect seasons.any(season => season.value is not none and season.days_covered < season.days)
