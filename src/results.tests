@@ -1,5 +1,6 @@
 // Compares every figure of random surveys with the plain model's.
 import ./draws
+import ./fixtures { pond }
 import ./intake
 import ./model { Answer, Measure, agrees }
 
@@ -46,6 +47,15 @@ test "every figure matches the model" (seed: u32) {
 
 data Party { others: u8, minutes: u8, is_finished: Bool }
 
+fn Party.with_no_catch(self) -> draws.Party {
+  draws.Party {
+    anglers: 1 + Int(@others),
+    hours: (1.0 + F64(@minutes)) / 60.0,
+    is_finished: @is_finished,
+    hauls: [],
+  }
+}
+
 test "an interview with no catch never raises any figure, and leaves hours alone" (
   seed: u32,
   choice: u16,
@@ -56,12 +66,7 @@ test "an interview with no catch never raises any figure, and leaves hours alone
   edit stratum =
     survey.sites[0].strata.first_where(found => not found.visits.is_empty()) else return
   edit visit = stratum.visits[Int(choice) % stratum.visits.size]
-  visit.parties.push(draws.Party {
-    anglers: 1 + Int(unlucky.others),
-    hours: (1.0 + F64(unlucky.minutes)) / 60.0,
-    is_finished: unlucky.is_finished,
-    hauls: [],
-  })
+  visit.parties.push(unlucky.with_no_catch())
 
   after = figures(Grouping(intake.read_survey(survey.files())[0]))
   expect after[0] == before[0]
@@ -144,4 +149,90 @@ test "an angler who never leaves is credited with each minute that's in a shift,
     expect agrees(found[0].season.value, hours, 0.0)
     expect agrees(found[1].season.value, 2.0 * hours, 0.0)
   }
+}
+
+test "merging changes neither a season's hours nor its days" (seed: u32) {
+  for lake in intake.read_survey(draws.survey(seed, is_long: true).files()) {
+    merged = Grouping(lake, merges_thin: true)
+    expect merged.groups.flat_map(group => group.dates).sorted()
+      == lake.season.first_day.through(lake.season.last_day)
+
+    before = figures(Grouping(lake))[0].season
+    after = figures(merged)[0].season
+    expect agrees(after.value, before.value, 0.0)
+    expect (after.days, after.days_covered) == (before.days, before.days_covered)
+  }
+}
+
+fn has_two_days_of_each_type(site: draws.Site, counts: fn(draws.Visit) -> Bool) -> Bool {
+  ["weekday", "weekend"].all(day_type => {
+    visits = site.strata.filter(month => month.day_type == day_type).flat_map(month => month.visits)
+    Set.of(visits.filter(counts).map(visit => visit.date)).size >= 2
+  })
+}
+
+test "after merging, two days of each type are enough for a margin" (seed: u32) {
+  survey = draws.survey(seed, is_long: each(false, true))
+  for number, lake in intake.read_survey(survey.files()) {
+    found = figures(Grouping(lake, merges_thin: true))
+    if has_two_days_of_each_type(survey.sites[number], _ => true) {
+      expect found[0].season.error is :measured(_, _)
+    }
+
+    if has_two_days_of_each_type(survey.sites[number], visit => not visit.parties.is_empty()) {
+      expect found.all(figure => figure.season.error is :measured(_, _))
+    }
+  }
+}
+
+// Each group's estimates of fish after merging, by its label.
+fn merged_catches(survey: draws.Survey) -> Map<Text, List<F64?>> {
+  lakes = intake.read_survey(survey.files())
+  grouping = Grouping(lakes[0], merges_thin: true)
+  catches = figures(grouping).filter(figure => figure.quantity != :hours)
+  var found = Map<Text, List<F64?>>()
+  for position, group in grouping.groups {
+    found[group.label()] = catches.map(figure => figure.by_group[position].value)
+  }
+
+  found
+}
+
+test "an interview with no catch never raises a merged group's catch" (
+  seed: u32,
+  choices: (u16, u16),
+  unlucky: Party,
+) {
+  var survey = draws.survey(seed, is_long: true)
+  before = merged_catches(survey)
+  edit strata = survey.sites[0].strata
+  edit visits = strata[Int(choices.0) % strata.size].visits
+  if visits.is_empty() { return }
+  visits[Int(choices.1) % visits.size].parties.push(unlucky.with_no_catch())
+
+  for label, after in merged_catches(survey) {
+    same_months = before.get(label) else continue
+    for position, value in after {
+      expect (value else 0.0) <= (same_months[position] else 0.0) * (1.0 + 1e-12)
+    }
+  }
+}
+
+fn kept_after_merging(interviews: [Str]) -> F64? {
+  counts: [Str] = [
+    "06-26,Day,10:00,1", "06-29,Day,10:00,1", "06-30,Day,10:00,9", "07-01,Day,10:00,1",
+    "07-02,Day,10:00,1",
+  ]
+  lakes = intake.read_survey(pond("06-26", "07-02", counts, interviews, ["06-26,1,Bass,6,0"]))
+  figures(Grouping(lakes[0], merges_thin: true))[1].season.value
+}
+
+// README.md warns of this, and NOTES.md asks the owner about it.
+test "an interview with no catch can keep a month from borrowing a lower rate" {
+  interviews: [Str] = [
+    "06-26,Day,1,1,2,finished", "07-01,Day,1,1,2,finished", "07-02,Day,1,1,2,finished",
+    "06-29,Day,1,1,2,finished",
+  ]
+  expect agrees(kept_after_merging(interviews[..3]), 30.0 + 100.0 * 6.0 / 6.0, 0.0)
+  expect agrees(kept_after_merging(interviews), 30.0 + 90.0 * 6.0 / 4.0, 0.0)
 }
