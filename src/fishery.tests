@@ -1,8 +1,10 @@
 // Surveys a made-up month of fishing many times over. Its true totals are known, so this checks the
 // method itself, which a model of the same formulas can't.
 import random
-import ./fixtures { june_lake }
+import time { Date }
+import ./fixtures { june_lake, pond }
 import ./grouping { Grouping }
+import ./intake
 import ./results
 import ./total { Total }
 
@@ -36,43 +38,48 @@ fn draw_month(edit rng: random.Rng) -> List<List<Outing>> {
 // Whom a clerk interviews: anglers who are seen at a count, those who leave in the shift, or both.
 type Asked = fishing | leaving | both
 
-// Samples three days of each type. A clerk counts twice in the shift, and asks half of those met.
-// Returns the season's hours fished and fish kept.
+data Rows { counts: List<Text> = [], interviews: List<Text> = [], catches: List<Text> = [] }
+
+// A clerk counts twice in one shift, and asks half of those met.
+fn Rows.visit(edit self, date: Str, outings: [Outing], asked: Asked, edit rng: random.Rng) {
+  (shift, shift_start) = if rng.below(4) == 0 { ("AM", 6 * 60) } else { ("PM", 14 * 60) }
+  first_count = shift_start + rng.below(240)
+  var met = List<(Outing, Int, Str)>()
+  for now in [first_count, first_count + 240] {
+    present = outings.filter(outing => outing.start < now <= outing.end)
+    @counts.push("{date},{shift},{now / 60}:{(now % 60).zero_pad(2)},{present.size}")
+    if asked != :leaving { met += present.map(outing => (outing, now, "unfinished")) }
+  }
+
+  leaving = outings.filter(outing => shift_start < outing.end <= shift_start + 480)
+  if asked != :fishing {
+    met += leaving.map(outing => (outing, outing.end, "finished"))
+  }
+
+  for (outing, now, trip) in met {
+    if rng.below(2) == 0 { continue }
+    id = @interviews.size
+    @interviews.push("{date},{shift},{id},1,{F64(now - outing.start) / 60.0},{trip}")
+    fish = outing.fish_times.count(minute => minute < now)
+    if fish > 0 { @catches.push("{date},{id},Pike,{fish},0") }
+  }
+}
+
+// Samples three days of each type. Returns the season's hours fished and fish kept.
 fn survey_once(month: [List<Outing>], asked: Asked, edit rng: random.Rng) -> (Total, Total) {
   var days = List.filled_by(30, day => day)
   rng.shuffle(edit days)
   sampled = days.filter(day => is_weekend(day))[..3] + days.filter(day => not is_weekend(day))[..3]
 
-  var counts = List<Text>(), interviews = List<Text>(), catches = List<Text>()
+  var rows = Rows {}
   for day in sampled {
-    date = (day + 1).zero_pad(2)
-    (shift, shift_start) = if rng.below(4) == 0 { ("AM", 6 * 60) } else { ("PM", 14 * 60) }
-    first_count = shift_start + rng.below(240)
-    var met = List<(Outing, Int, Str)>()
-    for now in [first_count, first_count + 240] {
-      present = month[day].filter(outing => outing.start < now <= outing.end)
-      counts.push("{date},{shift},{now / 60}:{(now % 60).zero_pad(2)},{present.size}")
-      if asked != :leaving { met += present.map(outing => (outing, now, "unfinished")) }
-    }
-
-    leaving = month[day].filter(outing => shift_start < outing.end <= shift_start + 480)
-    if asked != :fishing {
-      met += leaving.map(outing => (outing, outing.end, "finished"))
-    }
-
-    for (outing, now, trip) in met {
-      if rng.below(2) == 0 { continue }
-      id = interviews.size
-      interviews.push("{date},{shift},{id},1,{F64(now - outing.start) / 60.0},{trip}")
-      fish = outing.fish_times.count(minute => minute < now)
-      if fish > 0 { catches.push("{date},{id},Pike,{fish},0") }
-    }
+    rows.visit((day + 1).zero_pad(2), month[day], asked, edit rng)
   }
 
   lake = june_lake(
-    counts.map(row => row[..]),
-    interviews.map(row => row[..]),
-    catches.map(row => row[..]),
+    rows.counts.map(row => row[..]),
+    rows.interviews.map(row => row[..]),
+    rows.catches.map(row => row[..]),
   )
   figures = results.figures(Grouping(lake))
   (figures[0].season, figures[1].season)
@@ -171,4 +178,82 @@ test "unfinished trips run high, if fish bite best early in the day" {
   surveys = List.filled_by(1000, _ => survey_once(month, :fishing, edit rng))
   fish = surveys.sum(pair => pair.1.value else panic("both groups were sampled")) / 1000.0
   expect 1.15 < fish / true_fish(month) < 1.25
+}
+
+// From May to September: the most anglers on a weekday, and how many of every six bites are landed.
+table Summer | busiest: [Int; 5]    | landed: [Int; 5] {
+  steady     | [50, 50, 50, 50, 50] | [6, 6, 6, 6, 6]
+  fading     | [60, 50, 30, 20, 10] | [6, 5, 4, 3, 2]
+}
+
+data FishingDay { date: Date, outings: List<Outing> }
+
+// Returns the days of each month and type of day.
+fn draw_summer(summer: Summer, edit rng: random.Rng) -> List<List<FishingDay>> {
+  opening = Date.of(2026, 5, 1) else panic("that's a date")
+  closing = Date.of(2026, 9, 30) else panic("that's a date")
+  days = opening.through(closing).map(date => {
+    busiest = summer.busiest[date.month - 5] * if date.weekday() > 5 { 2 } else { 1 }
+    outings = List.filled_by(busiest / 5 + rng.below(busiest * 4 / 5), _ => {
+      var outing = draw_outing(edit rng)
+      outing.fish_times.retain(minute => minute % 6 < summer.landed[date.month - 5])
+      outing
+    })
+
+    FishingDay { date, outings }
+  })
+
+  days.group_by(day => (day.date.month, day.date.weekday() > 5)).values()
+}
+
+// Plans two days in each group, and loses a tenth of the visits.
+fn survey_summer(groups: [List<FishingDay>], edit rng: random.Rng) -> intake.Files {
+  var rows = Rows {}
+  for days in groups {
+    var order = List.filled_by(days.size, position => position)
+    rng.shuffle(edit order)
+    for position in order[..2] {
+      day = days[position]
+      if rng.below(10) > 0 { rows.visit("{day.date}"[5..], day.outings, :both, edit rng) }
+    }
+  }
+
+  pond(
+    "05-01",
+    "09-30",
+    rows.counts.map(row => row[..]),
+    rows.interviews.map(row => row[..]),
+    rows.catches.map(row => row[..]),
+    [",AM,06:00,14:00,0.25", ",PM,14:00,22:00,0.75"],
+  )
+}
+
+// For each total that's complete and has a margin, whether that reaches the truth.
+fn margins_reached(totals: [Total], truth: F64) -> List<Bool> {
+  totals.filter(found => found.days_covered == found.days).filter_map(found => {
+    :measured(_, margin) = found.error else return none
+    some((try found.value).is_near(truth, margin))
+  })
+}
+
+test "merging restores the margins that lost visits cost, and they nearly always reach the truth" {
+  set_time_limit(120s)
+  var rng = random.new(each(1, 2, 3))
+  groups = draw_summer(each(Summer.all), edit rng)
+  var unmerged_fish = List<Total>(), hours = List<Total>(), fish = List<Total>()
+  for _ in 0..400 {
+    lakes = intake.read_survey(survey_summer(groups, edit rng))
+    unmerged_fish.push(results.figures(Grouping(lakes[0]))[1].season)
+    merged = results.figures(Grouping(lakes[0], merges_thin: true))
+    hours.push(merged[0].season)
+    fish.push(merged[1].season)
+  }
+
+  days = groups.flat_map(group => group.map(day => day.outings))
+  true_hours = F64(days.flat_map(day => day).sum(outing => outing.end - outing.start)) / 60.0
+  expect 25 <= margins_reached(unmerged_fish, true_fish(days)).size <= 55
+  for reached in [margins_reached(hours, true_hours), margins_reached(fish, true_fish(days))] {
+    expect reached.size > 350
+    expect 0.96 <= F64(reached.count(is_hit => is_hit)) / F64(reached.size) <= 0.99
+  }
 }
