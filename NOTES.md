@@ -31,3 +31,4 @@
 - A group in which nobody was counted has a catch of zero, even with no interviews, and even if a clerk saw fish.
 - Two or more sampled days that agree exactly give an error of zero, and both reports warn of it.
 - A merged group has one note for each shift whose night is shortened, even if its months write that shift's name in different capitals.
+- A merged group of more than 120 months is set apart in the table of samples, under the headings again, so that its label doesn't widen every other row.

@@ -22,7 +22,7 @@ fn sections(grouping: Grouping, shows_groups: Bool) -> List<Text> {
 
   figures = results.figures(grouping)
   var blocks: List<Text> = [
-    heading(grouping.lake),
+    heading(grouping),
     totals_table(none, figures.map(figure => (figure.quantity, figure.season))),
   ]
   if shows_groups {
@@ -32,7 +32,7 @@ fn sections(grouping: Grouping, shows_groups: Bool) -> List<Text> {
     }
   }
 
-  blocks.push(samples_table(grouping.groups))
+  blocks += samples_tables(grouping.groups)
 
   var notes = caveats.for_lake(grouping)
   if figures.any(figure => shows_zero_error(figure, shows_groups)) { notes.push(zero_error_note) }
@@ -49,9 +49,10 @@ fn has_zero_error(sum: Total) -> Bool {
   sum.error is :measured(error, _) and number(error) == "0.0"
 }
 
-fn heading(lake: Lake) -> Text {
+fn heading(grouping: Grouping) -> Text {
+  lake = grouping.lake
   season = lake.season
-  days = lake.groups.values().sum(group => group.dates.size)
+  days = grouping.groups.sum(group => group.dates.size)
   holidays =
     season.holidays.keys().filter(date => season.first_day <= date <= season.last_day).sorted()
   holiday_list = if holidays.is_empty() {
@@ -132,11 +133,19 @@ fn coverage(sum: Total) -> Text {
 
 fn number(value: F64) -> Text { value.to_fixed(1).with_commas() }
 
-fn samples_table(groups: [Group]) -> Text {
-  table_of(
-    ["Group", "Days", "Sampled", "Counts", "Interviews", "No catch", "Interview hours"],
-    groups.map(group => samples_row(group)),
-  )
+// A table pads every row to its longest label. So a group of more months than this is set apart, or
+// a very long season's report would grow with the square of its length.
+const most_aligned_months = 120
+
+fn samples_tables(groups: [Group]) -> List<Text> {
+  groups
+    .chunks_by(group => group.months.size > most_aligned_months)
+    .map(
+      run => table_of(
+        ["Group", "Days", "Sampled", "Counts", "Interviews", "No catch", "Interview hours"],
+        run.map(group => samples_row(group)),
+      )
+    )
 }
 
 fn samples_row(group: Group) -> List<Text> {

@@ -32,6 +32,15 @@ awk -v lakes="${LAKES:-500}" 'BEGIN {
 expect_line 'Lake 1,season,,,hours,,complete,29200.00,0.00,0.00,,365,365,same_hours zero_error'
 test "$(grep -c ',season,,,kept,,complete,7300.00,' out)" = "${LAKES:-500}"
 
+# With interviews in December alone, each lake's year is merged into two groups.
+for file in interviews catches; do
+  grep -E '^lake,|,2026-12-' "state/$file.csv" > december
+  mv december "state/$file.csv"
+done
+"$PROGRAM" state --format csv --merge-thin > out
+test "$(grep -c ',season,,,kept,,complete,7300.00,' out)" = "${LAKES:-500}"
+test "$(grep -c '^Lake 1,group,.*,hours,' out)" = 2
+
 mkdir extreme
 cat > extreme/lakes.csv <<END
 lake,first_day,last_day
@@ -58,4 +67,11 @@ Sea,9999-12-30,1,Cod,4294967295,4294967295
 END
 "$PROGRAM" extreme > out
 expect_line 'Sea: 0000-01-01 to 9999-12-31, 3,652,425 days'
+if grep -E 'NaN|Infinity' out; then exit 1; fi
+
+# One more count in every year makes a merge that passes over thousands of unsampled months.
+awk 'BEGIN { for (year = 0; year < 9999; year++) printf "Sea,%04d-06-01,Rare,00:00,1\n", year }' \
+  >> extreme/counts.csv
+"$PROGRAM" extreme --merge-thin > out
+grep -q '^Hours fished .*±' out
 if grep -E 'NaN|Infinity' out; then exit 1; fi
