@@ -52,7 +52,7 @@ pub spec fn has_catch_data(group: Group) -> Bool {
       or not any day in group.sampled_days { has_anglers(day) })
 }
 
-spec fn has_interviews(day: Sample) -> Bool {
+pub spec fn has_interviews(day: Sample) -> Bool {
   any _, worked in day.shifts { not worked.interviews.is_empty() }
 }
 

@@ -1,18 +1,65 @@
 // Divides a lake's season into the groups that a report shows, and merges thin months if asked.
+import time { Date }
 import ./calendar { DayType, season_length }
+import ./expansion { has_interviews }
 import ./groups { Group }
 import ./survey { Lake }
 
 pub type Grouping { pub readonly lake: read Lake, pub readonly groups: List<Group> }
   claim @groups.sum(group => group.dates.size) == season_length(@lake.season)
 
+// What a merge must neither lose nor count twice.
+pub type Counted =
+  | days
+  | day(Date)
+  | days_covered
+  | sampled_days(DayType)
+  | interviewed_days(DayType)
+
+pub spec fn amount(group: Group, what: Counted) -> Int {
+  claim result >= 0
+
+  match what {
+    :days => group.dates.size
+    :day(date) => group.dates.count_of(date)
+    :days_covered => if group.sampled_days.is_empty() { 0 } else { group.dates.size }
+    :sampled_days(day_type) => if group.day_type == day_type { group.sampled_days.size } else { 0 }
+    :interviewed_days(day_type) => if group.day_type == day_type {
+      group.sampled_days.count(day => has_interviews(day))
+    } else {
+      0
+    }
+  }
+}
+
+pub spec fn amount_in(groups: [Group], what: Counted) -> Int {
+  groups.sum(group => amount(group, what))
+}
+
 // The groups are in order of their first months, with weekdays first.
 pub fn Grouping.new(lake: Lake, merges_thin: Bool = false) -> Grouping {
-  months = lake.groups.map((key, month) => Group(key, month))
+  claim if not merges_thin { identical(result.groups, months_of(lake)) }
+  claim every what: Counted {
+    amount_in(result.groups, what) == amount_in(months_of(lake), what)
+  }
+
+  months = months_of(lake)
+  prove amount_in(months, :days) == season_length(lake.season)
   Grouping { lake, groups: if merges_thin { merge_thin(months) } else { months } }
 }
 
+pub fn months_of(lake: Lake) -> List<Group> {
+  claim result.size == lake.groups.size
+  claim every position, entry in lake.groups.entry_list() {
+    identical(result[position], Group(entry.key, entry.value))
+  }
+
+  lake.groups.map((key, month) => Group(key, month))
+}
+
 fn merge_thin(take months: List<Group>) -> List<Group> {
+  claim every what: Counted { amount_in(result, what) == amount_in(old months, what) }
+
   unsampled = months.filter(month => month.sampled_days.is_empty())
   weekdays = merge_in_order(months.filter(month => is_sampled(month, :weekday)))
   weekends = merge_in_order(months.filter(month => is_sampled(month, :weekend)))
@@ -25,12 +72,22 @@ fn is_sampled(group: Group, day_type: DayType) -> Bool {
 
 // Takes all of a lake's sampled months of one type.
 fn merge_in_order(take months: List<Group>) -> List<Group> {
+  proved require every month in months { is_sampled(month, months[0].day_type) }
+  claim every group in result { is_sampled(group, (old months)[0].day_type) }
+  claim every what: Counted { amount_in(result, what) == amount_in(old months, what) }
+
   // With interviews on fewer days than this, no merge could mend the lack of them.
   needs_interviews = months.sum(month => month.interviewed_days()) >= 2
 
   // A thin group takes in the next month.
   var merged = List<Group>()
-  for month in take months {
+  for done, month in take months {
+    invariant merged.size <= done
+    invariant every group in merged { is_sampled(group, (old months)[0].day_type) }
+    invariant every what: Counted {
+      amount_in(merged, what) == amount_in((old months)[..done], what)
+    }
+
     if merged.last() is some(last) and is_thin(last, needs_interviews) {
       merged[merged.size - 1].merge(month)
     } else {
@@ -40,6 +97,10 @@ fn merge_in_order(take months: List<Group>) -> List<Group> {
 
   // Now only the last can be thin, and it has no next.
   while merged.size > 1 and is_thin(merged[merged.size - 1], needs_interviews) {
+    invariant merged.size <= (old months).size
+    invariant every group in merged { is_sampled(group, (old months)[0].day_type) }
+    invariant every what: Counted { amount_in(merged, what) == amount_in(old months, what) }
+
     last = merged.remove(merged.size - 1)
     merged[merged.size - 1].merge(last)
   }

@@ -22,6 +22,11 @@ pub fn Sample.has_interviews(self) -> Bool {
 
 pub fn Group.new(key: GroupKey, month: MonthGroup) -> Group {
   from month
+  claim result.months == [key.month] and result.day_type == key.day_type
+  claim result.dates == month.dates and result.sampled_days.size == month.sampled_days.size
+  claim every position, day in month.sampled_days.values() {
+    identical(result.sampled_days[position].shifts, day.shifts)
+  }
 
   Group {
     months: [key.month],
