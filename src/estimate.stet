@@ -23,6 +23,9 @@ pub fn jackknife<Day: Copy>(days: [Day], expand: fn([Day]) -> F64?) -> Estimate 
   claim if days.is_empty() { result is :unestimated }
   claim if days.size == 1 { result is not :measured(_) }
   claim if not days.is_empty() { identical(result.value(), expand(days)) }
+  claim if result is :measured(_) {
+    every left_out in 0..days.size { expand(days[..left_out] + days[left_out + 1..]) is not none }
+  }
 
   if days.is_empty() { return :unestimated }
   value = expand(days) else return :unestimated

@@ -22,6 +22,7 @@ pub fn hours_fished(group: Group) -> Estimate {
 
 pub fn fish_caught(group: Group, target: Target) -> Estimate {
   claim (result is :unestimated) == not has_catch_data(group)
+  claim (result is :measured(_)) == has_catch_error(group)
   claim if group.sampled_days.size == 1 { result is not :measured(_) }
   claim if group.sampled_days.count(day => has_interviews(day)) >= 2 { result is :measured(_) }
 
@@ -32,17 +33,42 @@ pub fn fish_caught(group: Group, target: Target) -> Estimate {
 
   days = group.sampled_days.map(day => day_catch(group, day, target))
 
-  // With interviews on two days, some remain whichever day is left out.
+  prove days.count(day => day.interviews.effort > 0)
+    == group.sampled_days.count(day => has_interviews(day))
+  prove every at, day in group.sampled_days {
+    days[at].has_anglers == has_anglers(day)
+      and (days[at].interviews.effort > 0) == has_interviews(day)
+  }
+
+  expand_catch(days, group.dates.size)
+}
+
+fn expand_catch(days: [DayCatch], days_in_group: Int) -> Estimate {
+  proved require every day in days { day.interviews.effort >= 0 }
   spec interviewed_days = days.count(day => day.interviews.effort > 0)
-  prove interviewed_days == group.sampled_days.count(day => has_interviews(day))
-  prove every day in days { day.interviews.effort >= 0 }
+  claim (result is :unestimated)
+    == (days.is_empty() or (interviewed_days == 0 and days.any(day => day.has_anglers)))
+  claim (result is :measured(_))
+    == (days.size >= 2
+      and (interviewed_days >= 2
+        or every day in days { day.interviews.effort > 0 or not day.has_anglers }))
+
+  // With interviews on two days, some remain whichever day is left out.
   prove every left_out in 0..days.size {
     if interviewed_days >= 2 {
       (days[..left_out] + days[left_out + 1..]).sum(day => day.interviews.effort) > 0
     }
   }
 
-  jackknife(days, kept => F64(group.dates.size) * try mean_daily_catch(kept))
+  // With interviews on one day, leaving it out leaves any other day's anglers with no rate.
+  spec lender = days.find_where(day => day.interviews.effort > 0) else 0
+  prove if interviewed_days == 1
+      and days.any(day => day.interviews.effort == 0 and day.has_anglers) {
+    others = days[..lender] + days[lender + 1..]
+    others.sum(day => day.interviews.effort) == 0 and others.any(day => day.has_anglers)
+  }
+
+  jackknife(days, kept => F64(days_in_group) * try mean_daily_catch(kept))
 }
 
 // A sampled group's catch can be estimated if anyone was interviewed, or nobody was counted.
@@ -50,6 +76,13 @@ pub spec fn has_catch_data(group: Group) -> Bool {
   not group.sampled_days.is_empty()
     and ((any day in group.sampled_days { has_interviews(day) })
       or not any day in group.sampled_days { has_anglers(day) })
+}
+
+// Its error can be measured if that's still so whichever day is left out.
+pub spec fn has_catch_error(group: Group) -> Bool {
+  group.sampled_days.size >= 2
+    and (group.sampled_days.count(day => has_interviews(day)) >= 2
+      or every day in group.sampled_days { has_interviews(day) or not has_anglers(day) })
 }
 
 pub spec fn has_interviews(day: Sample) -> Bool {

@@ -1,11 +1,12 @@
 // Works out all of a lake's figures, for any report to lay out.
 import unicode
-import ./calendar { season_length }
+import ./calendar { DayType, season_length }
 import ./estimate { Estimate }
 import ./expansion
-import ./grouping { Grouping }
+import ./grouping { Grouping, amount_in, months_of }
 import ./groups { Group }
 import ./rates { Fate, Target }
+import ./survey { Lake }
 import ./total { Part, Total }
 
 pub type Quantity = hours | fish(Target)
@@ -22,6 +23,7 @@ pub fn figures(grouping: Grouping) -> List<Figure> {
     and every fate: Fate { lists_catch(listed, fate, grouping.lake.species.keys()) }
 
   claim every found in result { is_honest_figure(found, grouping) }
+  claim every found in result { has_due_margin(found, grouping.groups) }
   claim every found in result { has_own_estimates(found, grouping) }
 
   species = grouping.lake.species.keys().sorted_by(name => unicode.name_key(name))
@@ -50,6 +52,7 @@ spec fn lists_catch(quantities: [Quantity], fate: Fate, species: [Text]) -> Bool
 fn figure(grouping: Grouping, take quantity: Quantity) -> Figure {
   claim result.quantity == old quantity and is_honest_figure(result, grouping)
   claim has_own_estimates(result, grouping)
+  claim has_due_margin(result, grouping.groups)
 
   parts = grouping.groups.map(group => Part {
     days: group.dates.size,
@@ -156,12 +159,67 @@ spec fn has_data(group: Group, quantity: Quantity) -> Bool {
   }
 }
 
+spec fn has_error(group: Group, quantity: Quantity) -> Bool {
+  if quantity == :hours { group.sampled_days.size >= 2 } else { expansion.has_catch_error(group) }
+}
+
+// The season has a margin if any group was sampled, and each of those has an error.
+spec fn has_due_margin(found: Figure, groups: [Group]) -> Bool {
+  found.season.error is :measured(_, _)
+    or (every group in groups { group.sampled_days.is_empty() })
+    or any group in groups {
+      not group.sampled_days.is_empty() and not has_error(group, found.quantity)
+    }
+}
+
 fn estimate_of(group: Group, quantity: Quantity) -> Estimate {
   claim (result is :unestimated) == not has_data(group, quantity)
+  claim (result is :measured(_)) == has_error(group, quantity)
   claim if group.sampled_days.size == 1 { result is not :measured(_) }
 
   match quantity {
     :hours => expansion.hours_fished(group)
     :fish(target) => expansion.fish_caught(group, target)
   }
+}
+
+// Two sampled days of each type give the season's hours a margin, and interviews on two days of
+// each type give every figure one.
+pub proof fn merging_keeps_a_margin(lake: Lake, merged: Grouping) {
+  require Grouping(lake, merges_thin: true) returns _,
+    identical(Grouping(lake, merges_thin: true), merged)
+  claim if every day_type: DayType { amount_in(months_of(lake), :sampled_days(day_type)) >= 2 } {
+    every found in figures(merged) {
+      found.quantity != :hours or found.season.error is :measured(_, _)
+    }
+  }
+
+  claim if every day_type: DayType {
+    amount_in(months_of(lake), :interviewed_days(day_type)) >= 2
+  } {
+    every found in figures(merged) { found.season.error is :measured(_, _) }
+  }
+
+  spec groups = merged.groups
+  prove amount_in(groups, :sampled_days(:weekday))
+    == amount_in(months_of(lake), :sampled_days(:weekday))
+  prove amount_in(groups, :interviewed_days(:weekday))
+    == amount_in(months_of(lake), :interviewed_days(:weekday))
+  prove if every group in groups { group.sampled_days.is_empty() } {
+    amount_in(groups, :sampled_days(:weekday)) == 0
+      and amount_in(groups, :interviewed_days(:weekday)) == 0
+  }
+}
+
+// Merged or not, the season's hours cover just the days of the months that were sampled.
+pub proof fn merging_keeps_the_days_covered(lake: Lake, merges_thin: Bool, grouping: Grouping) {
+  require Grouping(lake, merges_thin) returns _, identical(Grouping(lake, merges_thin), grouping)
+  claim every found in figures(grouping) {
+    found.quantity != :hours
+      or found.season.days_covered == amount_in(months_of(lake), :days_covered)
+  }
+
+  prove amount_in(grouping.groups, :days_covered) == amount_in(months_of(lake), :days_covered)
+  prove amount_in(grouping.groups, :days_covered)
+    == grouping.groups.sum(group => if has_data(group, :hours) { group.dates.size } else { 0 })
 }
