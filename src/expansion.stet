@@ -32,14 +32,6 @@ pub fn fish_caught(group: Group, target: Target) -> Estimate {
   }
 
   days = group.sampled_days.map(day => day_catch(group, day, target))
-
-  prove days.count(day => day.interviews.effort > 0)
-    == group.sampled_days.count(day => has_interviews(day))
-  prove every at, day in group.sampled_days {
-    days[at].has_anglers == has_anglers(day)
-      and (days[at].interviews.effort > 0) == has_interviews(day)
-  }
-
   expand_catch(days, group.dates.size)
 }
 

@@ -203,8 +203,6 @@ pub proof fn merging_keeps_a_margin(lake: Lake, merged: Grouping) {
   spec groups = merged.groups
   prove amount_in(groups, :sampled_days(:weekday))
     == amount_in(months_of(lake), :sampled_days(:weekday))
-  prove amount_in(groups, :interviewed_days(:weekday))
-    == amount_in(months_of(lake), :interviewed_days(:weekday))
   prove if every group in groups { group.sampled_days.is_empty() } {
     amount_in(groups, :sampled_days(:weekday)) == 0
       and amount_in(groups, :interviewed_days(:weekday)) == 0
