@@ -1,23 +1,25 @@
 # Notes
 
 ## Open questions
-- Should rule 2 also hold between two surveys that `--merge-thin` groups differently? An interview with no catch can be the one that makes a second day of interviews, and so change what's merged. Other shifts then borrow another group's rate, or a month that was unestimated is covered, and the season's catch can go up. The interview still counts toward effort, and never raises the rate of the group that it's in. So rule 2 is read as a rule for a group, which applies to a merged group and no longer to its months. To have it between groupings too, merging would have to go by what was caught, or stop lending rates between months.
+- In the total for all lakes, is the zero of a lake that doesn't list a species certain? The ticket only says that such a lake adds zero. Rules 3 and 4 forbid taking an unsampled group for zero, or one sampled day for no error, so the lake is treated as if it listed the species and none was caught. The estimate is the same either way. But that lake's unestimated days aren't covered, and its unknown error leaves the species with a lower bound and no margin.
 
 ## Rules that must always hold
 1. Every day of a lake's season is in exactly one sampling group. A merged group replaces its months, and every rule for a group applies to it, and not to them.
-2. An interview with no catch always counts toward effort, so it never raises a catch estimate. That effort is the fishing time that catch is divided by, and no trip is too short for it.
-3. A group with no samples is reported as unestimated, never as zero, and a season total that leaves it out says so.
+2. An interview with no catch always counts toward effort, so it never raises the catch of a group, or of a season whose groups stay the same. It may when it changes what's merged. That effort is the fishing time that catch is divided by, and no trip is too short for it.
+3. A group with no samples is reported as unestimated, never as zero, and a total that leaves it out says so, for a season or for all lakes.
 4. A group with a single sampled day never claims zero error, and nor does a total that includes it.
 5. A shift that is seldom drawn, or a long trip that is often met, doesn't tilt the totals.
 6. No row of the survey is silently dropped or counted twice. A row that can't be used stops the report, and is named.
 7. No hour of the season is estimated twice.
-8. Every warning that the text report gives a group is on that group's rows in the CSV, for the measures that it's about, and on the season rows that add them up.
+8. Every warning that the text report gives a group is on that group's rows in the CSV, for the measures that it's about, and on the `season` and `all_lakes` rows that add them up.
 9. No error of 0.00 appears in the CSV without a warning.
 10. Merging never changes a season's hours fished, beyond rounding, or the days that they cover. No day is lost or counted twice.
 11. With `--merge-thin`, a lake with two sampled days of each type has a margin for its season's hours. With interviews on two days of each type, it has one for every season figure.
+12. `--all-lakes` changes nothing that's printed without it, and the report is always the one that the options asked for.
+13. Each lake is added into the total for all lakes exactly once.
 
 ## Other rules
-- Names of lakes, shifts, interviews and species match whatever their case. A species is reported as it was first spelled, and only at lakes where catches.csv names it.
+- Names of lakes, shifts, interviews and species match whatever their case. A species is reported as it was first spelled, and only at lakes where catches.csv names it and in the total for all lakes.
 - A lake has one season, and the holidays apply to every lake.
 - A holidays.csv that's a broken link, or is named in capitals on a disk where case matters, stops the run as any unreadable file does.
 - A holiday or a row of shifts.csv that matches no day of a season is allowed and has no effect, and so is a repeated holiday. But one of the holidays has to be in a year that a season touches.

@@ -227,7 +227,7 @@ fn kept_after_merging(interviews: [Str]) -> F64? {
   figures(Grouping(lakes[0], merges_thin: true))[1].season.value
 }
 
-// README.md warns of this, and NOTES.md asks the owner about it.
+// Rule 2 in NOTES.md allows this, and README.md warns of it.
 test "an interview with no catch can keep a month from borrowing a lower rate" {
   interviews: [Str] = [
     "06-26,Day,1,1,2,finished", "07-01,Day,1,1,2,finished", "07-02,Day,1,1,2,finished",
