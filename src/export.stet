@@ -1,7 +1,7 @@
 // Writes every figure as CSV, for a spreadsheet. What isn't known is left blank, never 0.
 import csv
 import ./caveats { Kind }
-import ./grouping { Grouping }
+import ./grouping { Grouping, Scope }
 import ./groups { Group }
 import ./results { Quantity }
 import ./survey { Lake }
@@ -15,13 +15,11 @@ const header: List<Text> = [
 pub fn to_csv(lakes: [Lake], merges_thin: Bool = false) -> Text {
   // Every row but the header shows a total that keeps the rules, for the groups that it names.
   claim before csv.Writer.write_row(_, cells) { cells == header or last row returned cells }
-  claim before row(grouping, group, quantity, sum, _) {
-    results.is_honest_under(group, grouping, sum, quantity)
-  }
+  claim before row(scope, quantity, sum, _) { results.is_honest_under(scope, sum, quantity) }
 
   // Each row is given the warnings of the groups that it names, and of no others.
-  claim before row(grouping, group, _, _, kinds) {
-    every kind: Kind { kinds.has(kind) == is_noted_under(group, grouping, kind) }
+  claim before row(scope, _, _, kinds) {
+    every kind: Kind { kinds.has(kind) == is_noted_under(scope, kind) }
   }
 
   var writer = csv.Writer.for_people(',', line_ending: :lf)
@@ -42,17 +40,17 @@ pub fn to_csv(lakes: [Lake], merges_thin: Bool = false) -> Text {
     }
 
     prove every kind: Kind {
-      season_kinds.has(kind) == is_noted_under(none, grouping, kind)
+      season_kinds.has(kind) == is_noted_under(:season(grouping), kind)
     }
 
     for figure in figures {
-      writer.write_row(row(grouping, none, figure.quantity, figure.season, season_kinds))
+      writer.write_row(row(:season(grouping), figure.quantity, figure.season, season_kinds))
     }
 
     for position, group in grouping.groups {
       for figure in figures {
         sum = figure.by_group[position]
-        writer.write_row(row(grouping, group, figure.quantity, sum, group_kinds[position]))
+        writer.write_row(row(:group(grouping, group), figure.quantity, sum, group_kinds[position]))
       }
     }
   }
@@ -60,30 +58,30 @@ pub fn to_csv(lakes: [Lake], merges_thin: Bool = false) -> Text {
   writer.take_text()
 }
 
-// Whether this group has such a note, or with none, any of the season's groups does.
-spec fn is_noted_under(shown: read Group?, grouping: Grouping, kind: Kind) -> Bool {
-  named = shown else return grouping.groups.any(group => is_noted(group, kind))
-  is_noted(named, kind)
+// Whether any of the scope's groups has such a note.
+spec fn is_noted_under(scope: Scope, kind: Kind) -> Bool {
+  match scope {
+    :group(_, group) => is_noted(group, kind)
+    :season(grouping) => grouping.groups.any(group => is_noted(group, kind))
+  }
 }
 
 spec fn is_noted(group: Group, kind: Kind) -> Bool {
   caveats.for_group(group).any(caveat => caveat.kind == kind)
 }
 
-fn row(
-  grouping: Grouping,
-  group: read Group?,
-  quantity: Quantity,
-  sum: Total,
-  kinds: [Kind],
-) -> List<Text> {
+fn row(scope: Scope, quantity: Quantity, sum: Total, kinds: [Kind]) -> List<Text> {
   claim result.size == 14 and result[6..13] == total_cells(sum)
   claim result[13] == warnings(quantity, sum, kinds).join(" ")
 
-  place: List<Text> = if group is some(named) {
-    [grouping.lake.name, "group", named.months_label(), named.day_type.name]
-  } else {
-    [grouping.lake.name, "season", "", ""]
+  place: List<Text> = match scope {
+    :group(grouping, group) => [
+      grouping.lake.name,
+      "group",
+      group.months_label(),
+      group.day_type.name,
+    ]
+    :season(grouping) => [grouping.lake.name, "season", "", ""]
   }
 
   measure: List<Text> = match quantity {

@@ -22,7 +22,7 @@ test "what isn't known is blank" {
 test "an error is taken for zero if it's below 0.05, before it's rounded" {
   (error, expected) = each((0.0, "0.00 zero_error"), (0.0499, "0.05 zero_error"), (0.05, "0.05 "))
   sum = Total { days: 2, days_covered: 2, value: 1.0, error: :measured(error, 12.706 * error) }
-  cells = row(Grouping(june_lake([])), none, :hours, sum, [])
+  cells = row(:season(Grouping(june_lake([]))), :hours, sum, [])
   expect "{cells[8]} {cells[13]}" == expected
 }
 

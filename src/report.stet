@@ -1,7 +1,7 @@
 // Lays out each lake's results for people to read.
 import unicode
 import ./caveats
-import ./grouping { Grouping }
+import ./grouping { Grouping, Scope }
 import ./groups { Group }
 import ./results { Figure, Quantity }
 import ./survey { Lake }
@@ -16,19 +16,21 @@ pub fn text(lakes: [Lake], shows_groups: Bool, merges_thin: Bool = false) -> Tex
 
 fn sections(grouping: Grouping, shows_groups: Bool) -> List<Text> {
   // Every table of totals keeps the rules, for the groups that its title names.
-  claim before totals_table(group, totals) {
-    every (quantity, sum) in totals { results.is_honest_under(group, grouping, sum, quantity) }
+  claim before totals_table(scope, totals) {
+    scope is :group(shown, _) | :season(shown)
+      and identical(shown, grouping)
+      and every (quantity, sum) in totals { results.is_honest_under(scope, sum, quantity) }
   }
 
   figures = results.figures(grouping)
   var blocks: List<Text> = [
     heading(grouping),
-    totals_table(none, figures.map(figure => (figure.quantity, figure.season))),
+    totals_table(:season(grouping), figures.map(figure => (figure.quantity, figure.season))),
   ]
   if shows_groups {
     for position, group in grouping.groups {
       totals = figures.map(figure => (figure.quantity, figure.by_group[position]))
-      blocks.push(totals_table(group, totals))
+      blocks.push(totals_table(:group(grouping, group), totals))
     }
   }
 
@@ -65,14 +67,17 @@ fn heading(grouping: Grouping) -> Text {
     + "Holidays counted as weekend days: {holiday_list}\n"
 }
 
-// With no group, the totals are the season's.
-fn totals_table(group: read Group?, totals: [(Quantity, Total)]) -> Text {
+fn totals_table(scope: Scope, totals: [(Quantity, Total)]) -> Text {
   // Each total has a row, which shows that total.
   claim before table_of(_, rows) {
     rows == totals.map(((quantity, sum)) => total_row(quantity, sum))
   }
 
-  title = group.map(named => named.label()) else "Season"
+  title = match scope {
+    :group(_, group) => group.label()
+    :season(_) => "Season"
+  }
+
   rows = totals.map(((quantity, sum)) => total_row(quantity, sum))
   table_of([title, "Estimate", "Std. error", "95% margin", "Days covered"], rows)
 }

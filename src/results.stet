@@ -3,7 +3,7 @@ import unicode
 import ./calendar { DayType, season_length }
 import ./estimate { Estimate }
 import ./expansion
-import ./grouping { Grouping, amount_in, months_of }
+import ./grouping { Grouping, Scope, amount_in, months_of }
 import ./groups { Group }
 import ./rates { Fate, Target }
 import ./survey { Lake }
@@ -138,16 +138,13 @@ pub spec fn is_honest(sum: Total, groups: [Group], quantity: Quantity) -> Bool {
     }
 }
 
-// The same, for a total that's shown under this group's name, or with none, as the season's.
-pub spec fn is_honest_under(
-  shown: read Group?,
-  grouping: Grouping,
-  sum: Total,
-  quantity: Quantity,
-) -> Bool {
-  named = shown else return is_honest(sum, grouping.groups, quantity)
-  any group in grouping.groups {
-    identical(group, named) and is_honest(sum, [group], quantity)
+// The same, for a total that's shown under this scope's name.
+pub spec fn is_honest_under(scope: Scope, sum: Total, quantity: Quantity) -> Bool {
+  match scope {
+    :group(grouping, named) => any group in grouping.groups {
+      identical(group, named) and is_honest(sum, [group], quantity)
+    }
+    :season(grouping) => is_honest(sum, grouping.groups, quantity)
   }
 }
 
