@@ -48,6 +48,22 @@ pub fn survey(seed: u32, is_long: Bool = false) -> Survey {
   Survey { holidays, sites }
 }
 
+// The same, but each lake lacks a different species, however well it was sampled.
+pub fn chain(seed: u32, is_long: Bool = false) -> Survey {
+  var drawn = survey(seed, is_long)
+  for number, edit site in drawn.sites {
+    for edit stratum in site.strata {
+      for edit visit in stratum.visits {
+        for edit party in visit.parties {
+          party.hauls.retain(haul => haul.species != species[number])
+        }
+      }
+    }
+  }
+
+  drawn
+}
+
 fn later(date: Date, days: Int) -> Date { date.plus_days(days) else panic("it's in 2028") }
 
 fn draw_strata(edit rng: Rng, season: [Date], holidays: [Date]) -> List<Stratum> {

@@ -13,6 +13,15 @@ pub fn Estimate.value(self) -> F64? {
   }
 }
 
+// What the same days would have given if each had found nothing.
+pub fn Estimate.zeroed(self) -> Estimate {
+  match self {
+    :unestimated => :unestimated
+    :error_unknown(_) => :error_unknown(0.0)
+    :measured(measured) => :measured(Measured { ..measured, value: 0.0, variance: 0.0 })
+  }
+}
+
 // Estimates a total from a group's sampled days, and measures its error by how far it moves when
 // each day is left out in turn. `expand` returns none for days that are too little to go on, and
 // is never given an empty list.

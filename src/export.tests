@@ -48,7 +48,7 @@ test "every row matches the model" (seed: u32) {
   survey = draws.survey(seed, is_long: merges_thin)
   var expected = List<(Text, Answer)>()
   for site in survey.sites {
-    measures = model.measures(site)
+    measures = model.measures([site])
     groups = model.groups(site, merges_thin)
     for measure in measures {
       labels = "{site.name},season,,,{measure.name},{measure.species}"

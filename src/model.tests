@@ -16,8 +16,9 @@ pub data Answer {
   lower_bound: F64? = none,
 }
 
-pub fn measures(site: Site) -> List<Measure> {
-  hauls = site.strata
+pub fn measures(sites: [Site]) -> List<Measure> {
+  hauls = sites
+    .flat_map(site => site.strata)
     .flat_map(stratum => stratum.visits)
     .flat_map(visit => visit.parties)
     .flat_map(party => party.hauls)
@@ -149,7 +150,7 @@ pub fn months_label(months: [Stratum]) -> Text {
   months.map(stratum => "{stratum.year}-{stratum.month.zero_pad(2)}").join("+")
 }
 
-// Pass one group for its own answer, or all of a lake's for the season's.
+// Pass one group for its own answer, all of a lake's for the season's, or every lake's for theirs.
 pub fn answer(added: [List<Stratum>], measure: Measure) -> Answer {
   var found = Answer { days: added.sum(months => days_in(months)), days_covered: 0 }
   var variances = 0.0, spread = 0.0, is_error_known = true

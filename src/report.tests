@@ -78,7 +78,7 @@ fn expect_row(cells: [Text], measure: Measure, answer: Answer) {
 }
 
 fn expect_totals(rows: [List<Text>], site: Site, groups: [List<Stratum>]) {
-  measures = model.measures(site)
+  measures = model.measures([site])
   expect rows.size == measures.size
   for position, measure in measures {
     expect_row(rows[position], measure, model.answer(groups, measure))

@@ -14,8 +14,6 @@ pub type Quantity = hours | fish(Target)
 // `by_group` is in the order of the lake's groups.
 pub data Figure { quantity: Quantity, season: Total, by_group: List<Total> }
 
-// Lists hours, then fish kept, then fish released. The figure for all species is estimated on its
-// own, because species are caught together and their variances don't add.
 pub fn figures(grouping: Grouping) -> List<Figure> {
   // No figure is missing.
   spec listed = result.map(found => found.quantity)
@@ -26,7 +24,18 @@ pub fn figures(grouping: Grouping) -> List<Figure> {
   claim every found in result { has_due_margin(found, grouping.groups) }
   claim every found in result { has_own_estimates(found, grouping) }
 
-  species = grouping.lake.species.keys().sorted_by(name => unicode.name_key(name))
+  quantities = quantities_for(grouping.lake.species)
+  found = quantities.map(quantity => figure(grouping, quantity))
+  prove found.map(one => one.quantity) == quantities
+  found
+}
+
+// Lists hours, then fish kept, then fish released. The figure for all species is estimated on its
+// own, because species are caught together and their variances don't add.
+pub fn quantities_for(names: Set<Text>) -> List<Quantity> {
+  claim result.has(:hours) and every fate: Fate { lists_catch(result, fate, names.keys()) }
+
+  species = names.keys().sorted_by(name => unicode.name_key(name))
   var quantities: List<Quantity> = [:hours]
   for done, fate in Fate.all {
     quantities.push(:fish(Target { fate, species: none }))
@@ -39,9 +48,14 @@ pub fn figures(grouping: Grouping) -> List<Figure> {
   }
 
   prove every fate: Fate { lists_catch(quantities, fate, species) }
-  found = quantities.map(quantity => figure(grouping, quantity))
-  prove found.map(one => one.quantity) == quantities
-  found
+  quantities
+}
+
+pub fn parts_of(grouping: Grouping, quantity: Quantity) -> List<Part> {
+  grouping.groups.map(group => Part {
+    days: group.dates.size,
+    estimate: estimate_of(group, quantity),
+  })
 }
 
 spec fn lists_catch(quantities: [Quantity], fate: Fate, species: [Text]) -> Bool {
@@ -54,11 +68,7 @@ fn figure(grouping: Grouping, take quantity: Quantity) -> Figure {
   claim has_own_estimates(result, grouping)
   claim has_due_margin(result, grouping.groups)
 
-  parts = grouping.groups.map(group => Part {
-    days: group.dates.size,
-    estimate: estimate_of(group, quantity),
-  })
-
+  parts = parts_of(grouping, quantity)
   season = total.add_up(parts)
   by_group = parts.map(part => total.add_up([part]))
 

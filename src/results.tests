@@ -1,4 +1,5 @@
 // Compares every figure of random surveys with the plain model's.
+import ./all_lakes
 import ./draws
 import ./fixtures { pond }
 import ./intake
@@ -33,7 +34,7 @@ test "every figure matches the model" (seed: u32) {
   for number, site in survey.sites {
     found = figures(Grouping(lakes[number], merges_thin))
     groups = model.groups(site, merges_thin)
-    expect found.map(figure => measure_of(figure.quantity)) == model.measures(site)
+    expect found.map(figure => measure_of(figure.quantity)) == model.measures([site])
     for figure in found {
       measure = measure_of(figure.quantity)
       expect_answer(figure.season, model.answer(groups, measure))
@@ -43,6 +44,37 @@ test "every figure matches the model" (seed: u32) {
       }
     }
   }
+}
+
+test "every total for all lakes matches the model" (seed: u32) {
+  merges_thin = each(false, true)
+  survey = draws.chain(seed, is_long: merges_thin)
+  lakes = intake.read_survey(survey.files())
+  found = all_lakes.totals(lakes.map(lake => Grouping(lake, merges_thin)))
+  groups = survey.sites.flat_map(site => model.groups(site, merges_thin))
+  expect found.map(((quantity, _)) => measure_of(quantity)) == model.measures(survey.sites)
+  for (quantity, sum) in found {
+    expect_answer(sum, model.answer(groups, measure_of(quantity)))
+  }
+}
+
+// What the model says of bass kept, for each of some random chains of two lakes or more.
+fn bass_in_chains(merges_thin: Bool) -> List<Answer> {
+  List
+    .filled_by(100, seed => draws.chain(u32(seed), is_long: merges_thin).sites)
+    .filter(sites => sites.size > 1)
+    .map(sites => sites.flat_map(site => model.groups(site, merges_thin)))
+    .map(groups => model.answer(groups, Measure { name: "kept", species: "bass" }))
+}
+
+test "the random chains have every kind of total" {
+  sums = bass_in_chains(merges_thin: false)
+  expect sums.any(sum => sum.value is none)
+  expect sums.any(sum => sum.lower_bound is not none)
+  expect sums.any(sum => sum.value is not none and sum.days_covered < sum.days)
+
+  // Without merging, nearly every chain has a group too thin for a margin.
+  expect bass_in_chains(merges_thin: true).count(sum => sum.degrees_of_freedom > 2) >= 20
 }
 
 data Party { others: u8, minutes: u8, is_finished: Bool }
