@@ -1,5 +1,6 @@
 // Writes every figure as CSV, for a spreadsheet. What isn't known is left blank, never 0.
 import csv
+import ./all_lakes
 import ./caveats { Kind }
 import ./grouping { Grouping, Scope }
 import ./groups { Group }
@@ -22,12 +23,12 @@ pub fn to_csv(lakes: [Lake], merges_thin: Bool = false) -> Text {
     every kind: Kind { kinds.has(kind) == is_noted_under(scope, kind) }
   }
 
-  var writer = csv.Writer.for_people(',', line_ending: :lf)
+  var writer = new_writer()
   writer.write_row(header)
   for lake in lakes {
     grouping = Grouping(lake, merges_thin)
     figures = results.figures(grouping)
-    group_kinds = grouping.groups.map(group => caveats.for_group(group).map(caveat => caveat.kind))
+    group_kinds = grouping.groups.map(group => kinds_of(group))
     season_kinds = Kind.all.filter(kind => group_kinds.any(kinds => kinds.has(kind)))
     spec groups = grouping.groups
     prove group_kinds.size == groups.size
@@ -58,11 +59,31 @@ pub fn to_csv(lakes: [Lake], merges_thin: Bool = false) -> Text {
   writer.take_text()
 }
 
+// These follow the rows of `to_csv`, under its header.
+pub fn all_lakes_rows(lakes: [Lake], merges_thin: Bool = false) -> Text {
+  groupings = lakes.map(lake => Grouping(lake, merges_thin))
+  group_kinds = groupings.flat_map(grouping => grouping.groups.map(group => kinds_of(group)))
+  kinds = Kind.all.filter(kind => group_kinds.any(noted => noted.has(kind)))
+  var writer = new_writer()
+  for (quantity, sum) in all_lakes.totals(groupings) {
+    writer.write_row(row(:all_lakes(groupings), quantity, sum, kinds))
+  }
+
+  writer.take_text()
+}
+
+fn new_writer() -> csv.Writer { csv.Writer.for_people(',', line_ending: :lf) }
+
+fn kinds_of(group: Group) -> List<Kind> { caveats.for_group(group).map(caveat => caveat.kind) }
+
 // Whether any of the scope's groups has such a note.
 spec fn is_noted_under(scope: Scope, kind: Kind) -> Bool {
   match scope {
     :group(_, group) => is_noted(group, kind)
     :season(grouping) => grouping.groups.any(group => is_noted(group, kind))
+    :all_lakes(groupings) => any grouping in groupings {
+      grouping.groups.any(group => is_noted(group, kind))
+    }
   }
 }
 
@@ -82,6 +103,7 @@ fn row(scope: Scope, quantity: Quantity, sum: Total, kinds: [Kind]) -> List<Text
       group.day_type.name,
     ]
     :season(grouping) => [grouping.lake.name, "season", "", ""]
+    :all_lakes(_) => ["", "all_lakes", "", ""]
   }
 
   measure: List<Text> = match quantity {

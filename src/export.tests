@@ -43,6 +43,23 @@ fn number_in(cell: Str) -> F64? {
   cell.to_float() else panic("a cell is blank or a number")
 }
 
+// Each line has these labels, and then this answer.
+fn expect_rows(lines: [Text], expected: [(Text, Answer)]) {
+  expect lines.size == expected.size
+  for position, (labels, answer) in expected {
+    cells = lines[position].split(',').list()
+    status = if answer.days_covered == answer.days { "complete" } else { "partial" }
+    expect cells[..6].join(",") == labels
+    expect cells[6] == if answer.value is none { "unestimated" } else { status }
+    expect agrees(number_in(cells[7]), answer.value, 0.005)
+    expect agrees(number_in(cells[8]), answer.standard_error, 0.005)
+    expect answer.has_margin(number_in(cells[9]), 0.005)
+    expect agrees(number_in(cells[10]), answer.lower_bound, 0.005)
+    expect cells[11..13].join(",") == "{answer.days},{answer.days_covered}"
+    expect cells[13].count("zero_error") == if answer.has_zero_error() { 1 } else { 0 }
+  }
+}
+
 test "every row matches the model" (seed: u32) {
   merges_thin = each(false, true)
   survey = draws.survey(seed, is_long: merges_thin)
@@ -67,19 +84,19 @@ test "every row matches the model" (seed: u32) {
   expect lines[0]
     == "lake,level,month,day_type,measure,species,status,estimate,"
       + "standard_error,margin_95,standard_error_at_least,days,days_covered,notes"
-  expect lines.size == 1 + expected.size
-  for position, (labels, answer) in expected {
-    cells = lines[1 + position].split(',').list()
-    status = if answer.days_covered == answer.days { "complete" } else { "partial" }
-    expect cells[..6].join(",") == labels
-    expect cells[6] == if answer.value is none { "unestimated" } else { status }
-    expect agrees(number_in(cells[7]), answer.value, 0.005)
-    expect agrees(number_in(cells[8]), answer.standard_error, 0.005)
-    expect answer.has_margin(number_in(cells[9]), 0.005)
-    expect agrees(number_in(cells[10]), answer.lower_bound, 0.005)
-    expect cells[11..13].join(",") == "{answer.days},{answer.days_covered}"
-    expect cells[13].count("zero_error") == if answer.has_zero_error() { 1 } else { 0 }
-  }
+  expect_rows(lines[1..], expected)
+}
+
+test "every row for all lakes matches the model" (seed: u32) {
+  merges_thin = each(false, true)
+  survey = draws.chain(seed, is_long: merges_thin)
+  groups = survey.sites.flat_map(site => model.groups(site, merges_thin))
+  expected = model.measures(survey.sites).map(measure => {
+    (",all_lakes,,,{measure.name},{measure.species}", model.answer(groups, measure))
+  })
+
+  rows = all_lakes_rows(intake.read_survey(survey.files()), merges_thin)
+  expect_rows(rows.lines().map(line => "{line}"), expected)
 }
 
 // The CSV's words in order, each with a phrase of its note in the text report.
@@ -126,10 +143,24 @@ test "each row has just the warnings that the text report gives its groups" (see
   }
 }
 
+test "a row for all lakes has just the warnings that the text report gives any lake" (seed: u32) {
+  merges_thin = each(false, true)
+  lakes = intake.read_survey(draws.chain(seed, is_long: merges_thin).files())
+  given = lakes.flat_map(lake => notes_in_text(lake, merges_thin)).map(((_, word)) => word)
+  for cells in csv.rows(all_lakes_rows(lakes, merges_thin), ',') {
+    expected =
+      Word.all.filter(word => given.has(word) and (word.is_on_hours or cells[4] != "hours"))
+    expect cells.size == 14
+    expect cells[13].split(' ').filter(word => word != "zero_error").join(" ")
+      == expected.map(word => word.name).join(" ")
+  }
+}
+
 test "no error is shown as zero without a warning" (seed: u32) {
   merges_thin = each(false, true)
   survey = draws.survey(seed, is_long: merges_thin)
-  for cells in csv.rows(to_csv(intake.read_survey(survey.files()), merges_thin), ',') {
+  lakes = intake.read_survey(survey.files())
+  for cells in csv.rows(to_csv(lakes, merges_thin) + all_lakes_rows(lakes, merges_thin), ',') {
     if cells[8..11].has("0.00") { expect cells[13].ends_with("zero_error") }
   }
 }

@@ -14,7 +14,7 @@ pub type Grouping { pub readonly lake: read Lake, pub readonly groups: List<Grou
   }
 
 // What a total adds up.
-pub type Scope = group(read Grouping, read Group) | season(read Grouping)
+pub type Scope = group(read Grouping, read Group) | season(read Grouping) | all_lakes([Grouping])
 
 // What a merge must neither lose nor count twice.
 pub type Counted =

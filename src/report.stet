@@ -1,5 +1,6 @@
 // Lays out each lake's results for people to read.
 import unicode
+import ./all_lakes
 import ./caveats
 import ./grouping { Grouping, Scope }
 import ./groups { Group }
@@ -12,6 +13,15 @@ const zero_error_note =
 
 pub fn text(lakes: [Lake], shows_groups: Bool, merges_thin: Bool = false) -> Text {
   lakes.flat_map(lake => sections(Grouping(lake, merges_thin), shows_groups)).join("\n")
+}
+
+// This follows `text`, and begins with the blank line between them.
+pub fn all_lakes_text(lakes: [Lake], merges_thin: Bool = false) -> Text {
+  groupings = lakes.map(lake => Grouping(lake, merges_thin))
+  totals = all_lakes.totals(groupings)
+  var shown = "\n" + totals_table(:all_lakes(groupings), totals)
+  if totals.any(((_, sum)) => has_zero_error(sum)) { shown.add("\n* {zero_error_note}\n") }
+  shown
 }
 
 fn sections(grouping: Grouping, shows_groups: Bool) -> List<Text> {
@@ -76,6 +86,7 @@ fn totals_table(scope: Scope, totals: [(Quantity, Total)]) -> Text {
   title = match scope {
     :group(_, group) => group.label()
     :season(_) => "Season"
+    :all_lakes(_) => "All lakes"
   }
 
   rows = totals.map(((quantity, sum)) => total_row(quantity, sum))

@@ -77,8 +77,8 @@ fn expect_row(cells: [Text], measure: Measure, answer: Answer) {
     }
 }
 
-fn expect_totals(rows: [List<Text>], site: Site, groups: [List<Stratum>]) {
-  measures = model.measures([site])
+fn expect_totals(rows: [List<Text>], sites: [Site], groups: [List<Stratum>]) {
+  measures = model.measures(sites)
   expect rows.size == measures.size
   for position, measure in measures {
     expect_row(rows[position], measure, model.answer(groups, measure))
@@ -110,12 +110,12 @@ test "every table matches the model, and each gap has its note" (seed: u32) {
     expect report.lines()[1] == "Holidays counted as weekend days: {listed}"
 
     groups = model.groups(site, merges_thin)
-    expect_totals(table_in(report, "Season"), site, groups)
+    expect_totals(table_in(report, "Season"), [site], groups)
     samples = table_in(report, "Group")
     expect samples.size == groups.size
     for position, months in groups {
       title = "{model.months_label(months)} {months[0].day_type}s"
-      expect_totals(table_in(report, title), site, [months])
+      expect_totals(table_in(report, title), [site], [months])
       expect samples[position][0] == title
       expect_samples(samples[position], months)
 
@@ -145,4 +145,17 @@ test "every table matches the model, and each gap has its note" (seed: u32) {
     shows_zero = report.lines().any(line => line.words().list().join(" ").contains(" 0.0 ±"))
     expect report.contains(zero_error_note) == shows_zero
   }
+}
+
+test "the table of all lakes matches the model, and has no note but on a zero error" (seed: u32) {
+  merges_thin = each(false, true)
+  survey = draws.chain(seed, is_long: merges_thin)
+  added = all_lakes_text(intake.read_survey(survey.files()), merges_thin)
+  groups = survey.sites.flat_map(site => model.groups(site, merges_thin))
+  expect added.starts_with("\nAll lakes  ")
+  rows = table_in(added[1..], "All lakes")
+  expect_totals(rows, survey.sites, groups)
+
+  note = if rows.any(cells => cells[2] == "0.0") { "\n* {zero_error_note}" } else { "" }
+  expect added.lines()[2 + rows.size..].join("\n") == note
 }

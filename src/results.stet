@@ -155,6 +155,8 @@ pub spec fn is_honest_under(scope: Scope, sum: Total, quantity: Quantity) -> Boo
       identical(group, named) and is_honest(sum, [group], quantity)
     }
     :season(grouping) => is_honest(sum, grouping.groups, quantity)
+    :all_lakes(groupings) =>
+      is_honest(sum, groupings.flat_map(grouping => grouping.groups), quantity)
   }
 }
 
