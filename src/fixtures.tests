@@ -43,6 +43,18 @@ pub fn pond(
   }
 }
 
+// Several lakes with one shift of ten hours. Each row is as it would be in its file.
+pub fn chain(lakes: [Str], counts: [Str], interviews: [Str], catches: [Str]) -> intake.Files {
+  intake.Files {
+    lakes: "lake,first_day,last_day\n" + lakes.join("\n"),
+    holidays: none,
+    shifts: "shift,start,end,probability\nDay,08:00,18:00,1\n",
+    counts: "lake,date,shift,time,anglers\n" + counts.join("\n"),
+    interviews: "lake,date,shift,interview,anglers,hours,trip\n" + interviews.join("\n"),
+    catches: "lake,date,interview,species,kept,released\n" + catches.join("\n"),
+  }
+}
+
 fn at_pond(header: Str, rows: [Str]) -> Text {
   "{header}\n" + rows.map(row => "Pond,2026-{row}\n").join("")
 }

@@ -1,4 +1,4 @@
-// creel FOLDER [--format summary|groups|csv] [--merge-thin]
+// creel FOLDER [--format summary|groups|csv] [--merge-thin] [--all-lakes]
 //
 // Reads a survey's CSV files from the folder, and prints each lake's estimates.
 import cli
@@ -7,6 +7,7 @@ import system
 import ./export
 import ./intake
 import ./report
+import ./survey { Lake }
 
 // Estimates each lake's hours fished and catch for a season, from angler counts and interviews.
 data Options {
@@ -14,12 +15,13 @@ data Options {
   folder: cli.File,
   format: Format = :summary,  // season totals, those and each group's, or all of that as CSV
   merge_thin: Bool,           // merge months that were sampled too thinly to have a margin
+  all_lakes: Bool,            // end with a total for all of the lakes
 }
 
 type Format = summary | groups | csv
 
 Options is cli.Cli {
-  folder as "FOLDER", format as "--format", merge_thin as "--merge-thin"
+  folder as "FOLDER", format as "--format", merge_thin as "--merge-thin", all_lakes as "--all-lakes"
 }
 
 fn read_files(folder: Path) -> intake.Files {
@@ -39,6 +41,22 @@ fn read_if_present(folder: Path, name: Str) -> Text? {
   io.read_text("{folder}/{name}")
 }
 
+// `--all-lakes` has no say in the first part, and only adds the second.
+spec fn is_report(out: [u8], lakes: [Lake], asked: Options) -> Bool {
+  each_lake = if asked.format == :csv {
+    export.to_csv(lakes, asked.merge_thin)
+  } else {
+    report.text(lakes, shows_groups: asked.format == :groups, merges_thin: asked.merge_thin)
+  }
+
+  if not asked.all_lakes { return out == each_lake.bytes }
+  if asked.format == :csv {
+    out == each_lake.bytes + export.all_lakes_rows(lakes, asked.merge_thin).bytes
+  } else {
+    out == each_lake.bytes + report.all_lakes_text(lakes, asked.merge_thin).bytes
+  }
+}
+
 fn main() -> u8 {
   // A survey with a mistake gets no report, and exits with 1.
   claim before io.with_stdout(_) { intake.read_survey returned _ }
@@ -46,13 +64,13 @@ fn main() -> u8 {
     result == 1 and io.printed() is some(out) and out.is_empty()
   }
 
-  // After reading a survey, it exits with 0 only if it printed a whole report of it, and no more.
+  // After reading a survey, it exits with 0 only if it printed the whole of the report that the
+  // options asked for, and no more.
+  claim before intake.read_survey(_) { cli.read<Options> returned _ }
   claim if result == 0 {
-    every intake.read_survey(_) returned lakes {
-      io.printed() is some(out) and any merges_thin: Bool {
-        out == report.text(lakes, shows_groups: false, merges_thin: merges_thin).bytes
-          or out == report.text(lakes, shows_groups: true, merges_thin: merges_thin).bytes
-          or out == export.to_csv(lakes, merges_thin).bytes
+    every cli.read<Options>(_) returned asked {
+      every intake.read_survey(_) returned lakes {
+        io.printed() is some(out) and is_report(out, lakes, asked)
       }
     }
   }
@@ -64,10 +82,17 @@ fn main() -> u8 {
     return 1
   }
 
-  output = match options.format {
+  var output = match options.format {
     :summary => report.text(lakes, shows_groups: false, merges_thin: options.merge_thin)
     :groups => report.text(lakes, shows_groups: true, merges_thin: options.merge_thin)
     :csv => export.to_csv(lakes, options.merge_thin)
+  }
+
+  if options.all_lakes {
+    output += match options.format {
+      :summary | :groups => report.all_lakes_text(lakes, options.merge_thin)
+      :csv => export.all_lakes_rows(lakes, options.merge_thin)
+    }
   }
 
   io.with_stdout(print => print(output)) catch e {
