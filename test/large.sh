@@ -32,6 +32,16 @@ awk -v lakes="${LAKES:-500}" 'BEGIN {
 expect_line 'Lake 1,season,,,hours,,complete,29200.00,0.00,0.00,,365,365,same_hours zero_error'
 test "$(grep -c ',season,,,kept,,complete,7300.00,' out)" = "${LAKES:-500}"
 
+# Every lake is added in, even if no two of them list the same species.
+mkdir chain
+cp state/*.csv chain
+awk -F, -v OFS=, 'NR > 1 { $4 = $4 " of " $1 } 1' state/catches.csv > chain/catches.csv
+"$PROGRAM" chain --format csv --all-lakes > out
+days=$((365 * ${LAKES:-500}))
+expect_line ",all_lakes,,,hours,,complete,$((80 * days)).00,0.00,0.00,,$days,$days,same_hours zero_error"
+grep -q "^,all_lakes,,,kept,,complete,$((20 * days)).00," out
+test "$(grep -c '^,all_lakes,' out)" = $((3 + 40 * ${LAKES:-500}))
+
 # With interviews in December alone, each lake's year is merged into two groups.
 for file in interviews catches; do
   grep -E '^lake,|,2026-12-' "state/$file.csv" > december
@@ -72,6 +82,6 @@ if grep -E 'NaN|Infinity' out; then exit 1; fi
 # One more count in every year makes a merge that passes over thousands of unsampled months.
 awk 'BEGIN { for (year = 0; year < 9999; year++) printf "Sea,%04d-06-01,Rare,00:00,1\n", year }' \
   >> extreme/counts.csv
-"$PROGRAM" extreme --merge-thin > out
-grep -q '^Hours fished .*±' out
+"$PROGRAM" extreme --merge-thin --all-lakes > out
+test "$(grep -c '^Hours fished .*±' out)" = 2
 if grep -E 'NaN|Infinity' out; then exit 1; fi
