@@ -14,6 +14,8 @@ const header: List<Text> = [
 ]
 
 pub fn to_csv(lakes: [Lake], merges_thin: Bool = false) -> Text {
+  claim before Grouping.new(_, merges) { merges == merges_thin }
+
   // Every row but the header shows a total that keeps the rules, for the groups that it names.
   claim before csv.Writer.write_row(_, cells) { cells == header or last row returned cells }
   claim before row(scope, quantity, sum, _) { results.is_honest_under(scope, sum, quantity) }
@@ -29,7 +31,7 @@ pub fn to_csv(lakes: [Lake], merges_thin: Bool = false) -> Text {
     grouping = Grouping(lake, merges_thin)
     figures = results.figures(grouping)
     group_kinds = grouping.groups.map(group => kinds_of(group))
-    season_kinds = Kind.all.filter(kind => group_kinds.any(kinds => kinds.has(kind)))
+    season_kinds = kinds_in(group_kinds)
     spec groups = grouping.groups
     prove group_kinds.size == groups.size
     prove every kind: Kind {
@@ -61,9 +63,30 @@ pub fn to_csv(lakes: [Lake], merges_thin: Bool = false) -> Text {
 
 // These follow the rows of `to_csv`, under its header.
 pub fn all_lakes_rows(lakes: [Lake], merges_thin: Bool = false) -> Text {
+  // Each row shows a total of every lake, once each, and grouped as was asked.
+  claim before Grouping.new(_, merges) { merges == merges_thin }
+  claim before all_lakes.totals(added) { identical(added.map(grouping => grouping.lake), lakes) }
+  claim before csv.Writer.write_row(_, cells) { last row returned cells }
+  claim before row(scope, quantity, sum, _) {
+    scope is :all_lakes(added) and any all_lakes.totals(summed) returned found {
+      identical(summed, added) and any shown in found { identical(shown, (quantity, sum)) }
+    }
+  }
+
+  // Each row is given the warnings of all their groups.
+  claim before row(scope, _, _, given) {
+    every kind: Kind { given.has(kind) == is_noted_under(scope, kind) }
+  }
+
   groupings = lakes.map(lake => Grouping(lake, merges_thin))
-  group_kinds = groupings.flat_map(grouping => grouping.groups.map(group => kinds_of(group)))
-  kinds = Kind.all.filter(kind => group_kinds.any(noted => noted.has(kind)))
+  lake_kinds = groupings.map(grouping => kinds_in(grouping.groups.map(group => kinds_of(group))))
+  kinds = kinds_in(lake_kinds)
+  prove every kind: Kind {
+    every at, grouping in groupings {
+      lake_kinds[at].has(kind) == is_noted_under(:season(grouping), kind)
+    }
+  }
+
   var writer = new_writer()
   for (quantity, sum) in all_lakes.totals(groupings) {
     writer.write_row(row(:all_lakes(groupings), quantity, sum, kinds))
@@ -74,7 +97,18 @@ pub fn all_lakes_rows(lakes: [Lake], merges_thin: Bool = false) -> Text {
 
 fn new_writer() -> csv.Writer { csv.Writer.for_people(',', line_ending: :lf) }
 
-fn kinds_of(group: Group) -> List<Kind> { caveats.for_group(group).map(caveat => caveat.kind) }
+fn kinds_of(group: Group) -> List<Kind> {
+  claim every kind: Kind { result.has(kind) == is_noted(group, kind) }
+
+  caveats.for_group(group).map(caveat => caveat.kind)
+}
+
+// The kinds that are in any of the lists.
+fn kinds_in(lists: [List<Kind>]) -> List<Kind> {
+  claim every kind: Kind { result.has(kind) == lists.any(kinds => kinds.has(kind)) }
+
+  Kind.all.filter(kind => lists.any(kinds => kinds.has(kind)))
+}
 
 // Whether any of the scope's groups has such a note.
 spec fn is_noted_under(scope: Scope, kind: Kind) -> Bool {

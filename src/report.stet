@@ -12,11 +12,22 @@ const zero_error_note =
   "An error of 0.0 only means that the sampled days agreed, as when no such fish was seen."
 
 pub fn text(lakes: [Lake], shows_groups: Bool, merges_thin: Bool = false) -> Text {
+  claim before Grouping.new(_, merges) { merges == merges_thin }
+
   lakes.flat_map(lake => sections(Grouping(lake, merges_thin), shows_groups)).join("\n")
 }
 
 // This follows `text`, and begins with the blank line between them.
 pub fn all_lakes_text(lakes: [Lake], merges_thin: Bool = false) -> Text {
+  // The table has the totals of every lake, once each, and grouped as was asked.
+  claim before Grouping.new(_, merges) { merges == merges_thin }
+  claim before all_lakes.totals(added) { identical(added.map(grouping => grouping.lake), lakes) }
+  claim before totals_table(scope, rows) {
+    scope is :all_lakes(added) and any all_lakes.totals(summed) returned found {
+      identical(summed, added) and identical(found, rows)
+    }
+  }
+
   groupings = lakes.map(lake => Grouping(lake, merges_thin))
   totals = all_lakes.totals(groupings)
   var shown = "\n" + totals_table(:all_lakes(groupings), totals)

@@ -51,14 +51,14 @@ pub fn quantities_for(names: Set<Text>) -> List<Quantity> {
   quantities
 }
 
-pub fn parts_of(grouping: Grouping, quantity: Quantity) -> List<Part> {
-  grouping.groups.map(group => Part {
-    days: group.dates.size,
-    estimate: estimate_of(group, quantity),
-  })
+pub fn parts_of(groups: [Group], quantity: Quantity) -> List<Part> {
+  claim are_shares(result, groups, quantity)
+  claim every at, group in groups { identical(result[at].estimate, estimate_of(group, quantity)) }
+
+  groups.map(group => Part { days: group.dates.size, estimate: estimate_of(group, quantity) })
 }
 
-spec fn lists_catch(quantities: [Quantity], fate: Fate, species: [Text]) -> Bool {
+pub spec fn lists_catch(quantities: [Quantity], fate: Fate, species: [Text]) -> Bool {
   quantities.has(:fish(Target { fate, species: none }))
     and every name in species { quantities.has(:fish(Target { fate, species: name })) }
 }
@@ -68,7 +68,7 @@ fn figure(grouping: Grouping, take quantity: Quantity) -> Figure {
   claim has_own_estimates(result, grouping)
   claim has_due_margin(result, grouping.groups)
 
-  parts = parts_of(grouping, quantity)
+  parts = parts_of(grouping.groups, quantity)
   season = total.add_up(parts)
   by_group = parts.map(part => total.add_up([part]))
 
@@ -107,15 +107,18 @@ spec fn is_sum_of(sum: Total, groups: [Group], quantity: Quantity) -> Bool {
   identical(value, groups.filter_map(group => estimate_of(group, quantity).value()).sum())
 }
 
+pub spec fn are_shares(parts: [Part], groups: [Group], quantity: Quantity) -> Bool {
+  parts.size == groups.size and every at, group in groups { is_share(parts[at], group, quantity) }
+}
+
 spec fn is_share(part: Part, group: Group, quantity: Quantity) -> Bool {
   part.days == group.dates.size
     and (part.estimate is :unestimated) == not has_data(group, quantity)
     and (group.sampled_days.size != 1 or part.estimate is not :measured(_))
 }
 
-proof fn shares_add_up(parts: [Part], groups: [Group], quantity: Quantity, sum: Total) {
-  require parts.size == groups.size,
-    every at, group in groups { is_share(parts[at], group, quantity) }
+pub proof fn shares_add_up(parts: [Part], groups: [Group], quantity: Quantity, sum: Total) {
+  require are_shares(parts, groups, quantity)
   require total.add_up(parts) returns _, identical(total.add_up(parts), sum)
   claim is_honest(sum, groups, quantity)
 
@@ -181,7 +184,7 @@ spec fn has_due_margin(found: Figure, groups: [Group]) -> Bool {
     }
 }
 
-fn estimate_of(group: Group, quantity: Quantity) -> Estimate {
+pub fn estimate_of(group: Group, quantity: Quantity) -> Estimate {
   claim (result is :unestimated) == not has_data(group, quantity)
   claim (result is :measured(_)) == has_error(group, quantity)
   claim if group.sampled_days.size == 1 { result is not :measured(_) }
