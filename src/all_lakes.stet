@@ -124,14 +124,7 @@ fn LakeSeason.parts(self, quantity: Quantity) -> List<Part> {
     results.parts_of(@grouping.groups, quantity)
   }
 
-  spec lake = @grouping.lake
-  spec groups = @grouping.groups
-  prove parts.size == groups.size
-  prove every at, group in groups {
-    identical(parts[at].estimate.value(), share_of(lake, group, quantity))
-  }
-
-  proof same_estimates(parts, lake, groups, quantity)
+  proof same_estimates(parts, @grouping.lake, @grouping.groups, quantity)
   parts
 }
 

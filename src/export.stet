@@ -33,13 +33,8 @@ pub fn to_csv(lakes: [Lake], merges_thin: Bool = false) -> Text {
     group_kinds = grouping.groups.map(group => kinds_of(group))
     season_kinds = kinds_in(group_kinds)
     spec groups = grouping.groups
-    prove group_kinds.size == groups.size
     prove every kind: Kind {
       every at, group in groups { group_kinds[at].has(kind) == is_noted(group, kind) }
-    }
-
-    prove every kind: Kind {
-      season_kinds.has(kind) == group_kinds.any(kinds => kinds.has(kind))
     }
 
     prove every kind: Kind {

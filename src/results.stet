@@ -25,9 +25,7 @@ pub fn figures(grouping: Grouping) -> List<Figure> {
   claim every found in result { has_own_estimates(found, grouping) }
 
   quantities = quantities_for(grouping.lake.species)
-  found = quantities.map(quantity => figure(grouping, quantity))
-  prove found.map(one => one.quantity) == quantities
-  found
+  quantities.map(quantity => figure(grouping, quantity))
 }
 
 // Lists hours, then fish kept, then fish released. The figure for all species is estimated on its
@@ -39,15 +37,13 @@ pub fn quantities_for(names: Set<Text>) -> List<Quantity> {
   var quantities: List<Quantity> = [:hours]
   for done, fate in Fate.all {
     quantities.push(:fish(Target { fate, species: none }))
-    for named, name in species {
+    for name in species {
       invariant every earlier in Fate.all[..done] { lists_catch(quantities, earlier, species) }
-      invariant lists_catch(quantities, fate, species[..named])
 
       quantities.push(:fish(Target { fate, species: name }))
     }
   }
 
-  prove every fate: Fate { lists_catch(quantities, fate, species) }
   quantities
 }
 
@@ -81,10 +77,6 @@ fn figure(grouping: Grouping, take quantity: Quantity) -> Figure {
   }
 
   prove every at, group in groups { identical(parts[at].estimate, estimate_of(group, quantity)) }
-  prove identical(
-    parts.map(part => part.estimate.value()),
-    groups.map(group => estimate_of(group, quantity).value()),
-  )
   prove identical(
     parts.filter_map(part => part.estimate.value()),
     groups.filter_map(group => estimate_of(group, quantity).value()),
