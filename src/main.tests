@@ -886,3 +886,86 @@ test "--all-lakes only adds to a report, and follows its format and merging" wit
     expect added.starts_with(if format == "csv" { ",all_lakes,,,hours," } else { "\nAll lakes  " })
   })
 }
+
+// Five weekdays with one shift of ten hours, which give 150 hours and 25 bass.
+const small_survey = intake.Files {
+  lakes: "lake,first_day,last_day\nL,2026-06-01,2026-06-05\n",
+  holidays: none,
+  shifts: "shift,start,end,probability\nD,08:00,18:00,1\n",
+  counts: """
+    lake,date,shift,time,anglers
+    L,2026-06-01,D,09:00,2
+    L,2026-06-02,D,09:00,4
+    """,
+  interviews: """
+    lake,date,shift,interview,anglers,hours,trip
+    L,2026-06-01,D,1,1,2,finished
+    L,2026-06-02,D,1,1,2,finished
+    """,
+  catches: "lake,date,interview,species,kept,released\nL,2026-06-01,1,Bass,1,0\n",
+}
+
+fn expect_refusal(files: intake.Files, message: Str) {
+  expect_run(files, "--format csv", CommandResult { exit_code: 1, stderr: "creel: {message}\n" })
+}
+
+test "ditto marks beside a note of two lines don't swallow a count" with scenarios {
+  counts = """
+    lake,date,shift,time,anglers,notes,clerk
+    L,2026-06-01,D,09:00,2,,Ann
+    L,2026-06-02,D,09:00,4,"windy
+    then calm","
+    L,2026-06-03,D,09:00,30,,"
+    """
+  expect_refusal(
+    intake.Files { ..small_survey, counts },
+    "counts.csv:3: a quote takes in the rows below it, up to the next quote",
+  )
+}
+
+test "ditto marks beside a note of two lines don't swallow a catch" with scenarios {
+  catches = """
+    lake,date,interview,species,kept,released,notes,clerk
+    L,2026-06-01,1,Bass,1,0,"windy
+    then calm","
+    L,2026-06-02,1,Bass,3,0,,"
+    """
+  expect_refusal(
+    intake.Files { ..small_survey, catches },
+    "catches.csv:2: a quote takes in the rows below it, up to the next quote",
+  )
+}
+
+test "a quote in the header doesn't swallow the only catch, though it adds a column"
+    with scenarios {
+  catches = """
+    lake,date,interview,species,kept,released,notes,"
+    L,2026-06-01,1,Bass,1,0,",Ann
+    """
+  expect_refusal(
+    intake.Files { ..small_survey, catches },
+    "catches.csv:1: a quote takes in the rows below it, up to the next quote",
+  )
+}
+
+test "a note may have any commas on one line, and too few for a row on two" with scenarios {
+  counts = """
+    lake,date,shift,time,anglers,notes,clerk
+    L,2026-06-01,D,09:00,2,,Ann
+    L,2026-06-02,D,09:00,4,"windy, cold, wet
+    then calm, dry, warm, clear",Ann
+    L,2026-06-03,D,09:00,30,"a, b, c, d, e, f, g",Ann
+    """
+  expect_csv(intake.Files { ..small_survey, counts }, """
+    L,season,,,hours,,complete,600.00,450.92,1940.33,,5,5,
+    L,season,,,kept,,complete,141.67,258.74,1113.34,,5,5,borrowed_rate
+    L,season,,,kept,Bass,complete,141.67,258.74,1113.34,,5,5,borrowed_rate
+    L,season,,,released,,complete,0.00,0.00,0.00,,5,5,borrowed_rate zero_error
+    L,season,,,released,Bass,complete,0.00,0.00,0.00,,5,5,borrowed_rate zero_error
+    L,group,2026-06,weekday,hours,,complete,600.00,450.92,1940.33,,5,5,
+    L,group,2026-06,weekday,kept,,complete,141.67,258.74,1113.34,,5,5,borrowed_rate
+    L,group,2026-06,weekday,kept,Bass,complete,141.67,258.74,1113.34,,5,5,borrowed_rate
+    L,group,2026-06,weekday,released,,complete,0.00,0.00,0.00,,5,5,borrowed_rate zero_error
+    L,group,2026-06,weekday,released,Bass,complete,0.00,0.00,0.00,,5,5,borrowed_rate zero_error
+    """)
+}
