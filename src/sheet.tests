@@ -48,6 +48,33 @@ test "whatever is typed in an ignored column, the survey is refused or no figure
   expect found == report_of(files)
 }
 
+data NumberedRow { number: Int }
+NumberedRow is csv.Csv
+
+const any_notes: [Str] = ["", `"`, `"wet, cold"`, "\"two\nlines\""]
+
+// Tries every way to fill two ignored columns, in the header and in up to three rows.
+test "whatever two ignored columns hold, each row is read once or the file is refused" {
+  (position, rows) = (each(0..3), each(1..4))
+  for filling in 0..any_notes.size.pow(2 * (rows + 1)) {
+    var text = "", left = filling
+    for number in 0..=rows {
+      var cells = List<Text>()
+      for _ in 0..2 {
+        cells.push(any_notes[left % any_notes.size])
+        left /= any_notes.size
+      }
+
+      cells.insert(position, if number == 0 { "number" } else { "{number}" })
+      text.add("{cells.join(",")}\n")
+    }
+
+    var found = List<Int>()
+    each_row<NumberedRow>("any.csv", text, [], row => found.push(row.number)) catch _ { continue }
+    expect (text, found) == (text, List.filled_by(rows, index => index + 1))
+  }
+}
+
 test "a quote in the header can't take in a row" {
   files = Files { ..draws.survey(0).files(), holidays: "date,\"\n2028-01-03,\"\n" }
   expect intake.read_survey(files) fails Mistakes { messages: [stray_quote("holidays.csv", 1)] }
