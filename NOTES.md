@@ -2,6 +2,7 @@
 
 ## Open questions
 - In the total for all lakes, is the zero of a lake that doesn't list a species certain? The ticket only says that such a lake adds zero. Rules 3 and 4 forbid taking an unsampled group for zero, or one sampled day for no error, so the lake is treated as if it listed the species and none was caught. The estimate is the same either way. But that lake's unestimated days aren't covered, and its unknown error leaves the species with a lower bound and no margin.
+- Should more be done about ditto marks in a row that also lacks a cell? Two such rows have fewer commas than two whole ones, so they pass for one row with a note, and the second is lost, against rules 6 and 14. Counting commas can't tell them from a real note, which has to be accepted, so README.md gives it as a limit.
 
 ## Rules that must always hold
 1. Every day of a lake's season is in exactly one sampling group. A merged group replaces its months, and every rule for a group applies to it, and not to them.
@@ -17,6 +18,7 @@
 11. With `--merge-thin`, a lake with two sampled days of each type has a margin for its season's hours. With interviews on two days of each type, it has one for every season figure.
 12. `--all-lakes` changes nothing that's printed without it, and the report is always the one that the options asked for.
 13. Each lake is added into the total for all lakes exactly once.
+14. Nothing typed in an ignored column silently loses a row or changes a figure.
 
 ## Other rules
 - Names of lakes, shifts, interviews and species match whatever their case. A species is reported as it was first spelled, and only at lakes where catches.csv names it and in the total for all lakes.
@@ -27,7 +29,8 @@
 - A shift that ends before it starts runs past midnight. Its counts and interviews have the date on which it started. Counts at 24:00 and 00:00 are the same count, unless the shift lasts all day.
 - A day's probabilities may add up to anything from 0.99 to 1.01, and are scaled to 1. They're rounded to six places, and hours to four.
 - These rows are refused: a count outside its season or its shift, an interview in a shift with no count, a catch with no interview, an interview with no anglers or no hours, and a second row for the same lake, shift, count, interview or catch.
-- A quoted cell may have several lines, but its row is refused if two of them have the commas of a whole row, as happens between two ditto marks.
+- A lone CR in a quoted cell counts as a line break.
+- A header of several lines can look wider than its rows. So unless a row of one line has as many cells, a whole row is taken to have only the header's cells up to its first line break, or the required columns and one more if that's larger.
 - No two columns of a file may have the same name, even if they're ignored.
 - Mistakes are listed for one file at a time, and a row that isn't valid CSV ends that list.
 - A group in which nobody was counted has a catch of zero, even with no interviews, and even if a clerk saw fish.

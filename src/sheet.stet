@@ -15,12 +15,13 @@ pub fn each_row<T: csv.Csv + Owned>(
   optional_columns: [Str],
   accept: fn(T) fails Refusal,
 ) {
-  var reader = open(file_name, text) catch csv.ParseError(e) {
+  required = csv.column_names<T>().filter(column => not optional_columns.has(column))
+  var reader = open(file_name, text, required.size) catch csv.ParseError(e) {
     fail Mistakes { messages: [malformed(file_name, e)] }
   }
 
-  var messages = csv.column_names<T>()
-    .filter(column => not reader.names.has(column) and not optional_columns.has(column))
+  var messages = required
+    .filter(column => not reader.names.has(column))
     .map(column => "{file_name}: there's no column named {column}")
   if not messages.is_empty() { fail Mistakes { messages } }
 
@@ -33,7 +34,7 @@ pub fn each_row<T: csv.Csv + Owned>(
 
     if not has_row { break }
     if reader.row.all(cell => cell.is_blank()) { continue }  // Spreadsheets leave such rows.
-    if hides_rows(reader.row) {
+    if hides_rows(reader.row, reader.names.size) {
       messages.push(stray_quote(file_name, reader.line))
       continue
     }
@@ -51,9 +52,9 @@ pub fn each_row<T: csv.Csv + Owned>(
   if not messages.is_empty() { fail Mistakes { messages } }
 }
 
-fn open(file_name: Str, text: Str) -> csv.Reader {
+fn open(file_name: Str, text: Str, required_columns: Int) -> csv.Reader {
   var reader = csv.named_reader(text, ',')
-  if hides_rows(reader.names) {
+  if hides_rows(reader.names, sure_width(text, reader.names, required_columns)) {
     fail Mistakes { messages: [stray_quote(file_name, reader.line)] }
   }
 
@@ -61,12 +62,30 @@ fn open(file_name: Str, text: Str) -> csv.Reader {
   reader
 }
 
-// Two quotes that were typed on different lines, such as ditto marks, make one valid cell of all
-// that's between them. Unlike a note of several lines, that has a whole row's commas on each.
-fn hides_rows(cells: [Text]) -> Bool {
-  cells.any(cell => cell.has('\n'))
-    and cells.join(",").lines().count(line => line.count(",") >= cells.size - 1) > 1
+// Two quotes that were typed on different lines, such as ditto marks, make one valid row of all
+// that's between them. It still has the commas of the rows that it took in, inside quotes or out.
+fn hides_rows(cells: [Text], row_width: Int) -> Bool {
+  cells.any(cell => has_line_break(cell)) and cells.join(",").count(",") >= 2 * (row_width - 1)
 }
+
+// How many cells a whole row is sure to have. A quote in the header that closes in an earlier
+// column of a row makes the header look wider than it is. So unless a row of one line bears it out,
+// this counts only the cells up to that quote, or the required ones and one to hold it.
+fn sure_width(text: Str, header: [Text], required_columns: Int) -> Int {
+  before_quote = header.find_where(cell => has_line_break(cell)) else return header.size
+  var reader = csv.reader(text, ',')
+  loop {
+    has_row = reader.next() catch _ { break }  // `each_row` reports a row that isn't valid CSV.
+    if not has_row { break }
+    if reader.row.size == header.size and not reader.row.any(cell => has_line_break(cell)) {
+      return header.size
+    }
+  }
+
+  min(header.size, max(before_quote, required_columns) + 1)
+}
+
+fn has_line_break(cell: Str) -> Bool { cell.has('\n') or cell.has('\r') }
 
 fn stray_quote(file_name: Str, line: Int) -> Text {
   "{file_name}:{line}: a quote takes in the rows below it, up to the next quote"

@@ -80,7 +80,26 @@ test "a quote in the header can't take in a row" {
   expect intake.read_survey(files) fails Mistakes { messages: [stray_quote("holidays.csv", 1)] }
 }
 
-test "a note of several lines is a mistake only if two of them could be rows" {
-  expect not hides_rows(["Mirror", "3", "wet, cold, windy\nthen calm, dry"])
-  expect hides_rows(["Mirror", "3", "wet\n\nMirror,4,"])
+fn mistakes_in(text: Str) -> List<Text> {
+  each_row<NumberedRow>("any.csv", text, [], _ => {}) catch e { return e.messages }
+  []
+}
+
+test "a row or header of several lines is refused just when it has the commas of two rows" {
+  (ignored, is_header, line_break) = (each(1..5), each(false, true), each("\n", "\r\n", "\r", " "))
+  (commas_above, commas_below) = (each(0..6), each(0..6))
+  note = "\"{",".repeat(commas_above)}{line_break}{",".repeat(commas_below)}\""
+  (heading, cell) = if is_header { (note, "") } else { ("", note) }
+  blanks = ",".repeat(ignored - 1)
+  found = mistakes_in("\nnumber,{heading}{blanks}\n1,{cell}{blanks}\n2,{blanks}\n")
+  if line_break != " " and ignored + commas_above + commas_below >= 2 * ignored {
+    expect found == [stray_quote("any.csv", if is_header { 2 } else { 3 })]
+  } else {
+    expect found.is_empty()
+  }
+}
+
+test "a heading of two lines is accepted, even in a file with no rows" {
+  header = each("number,a,b,\"two\nlines\"", "number,a,\"two\nlines\",b", "\"two\nlines\",number")
+  expect mistakes_in(header).is_empty()
 }
