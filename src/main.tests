@@ -969,3 +969,45 @@ test "a note may have any commas on one line, and too few for a row on two" with
     L,group,2026-06,weekday,released,Bass,complete,0.00,0.00,0.00,,5,5,borrowed_rate zero_error
     """)
 }
+
+test "a day shift that was typed on a 12-hour clock is refused" with scenarios {
+  shifts = "shift,start,end,probability\nD,8:00,6:00,1\n"
+  expect_refusal(
+    intake.Files { ..small_survey, shifts },
+    "shifts.csv:2: the shift ends before it starts, so use the 24-hour clock, as in 18:00 for 6 pm",
+  )
+}
+
+test "a shift may run past midnight from 13:00, or up to it from earlier" with scenarios {
+  files = intake.Files {
+    ..small_survey,
+    lakes: "lake,first_day,last_day\nL,2026-06-01,2026-06-05\nM,2026-06-01,2026-06-05\n",
+    shifts: "lake,shift,start,end,probability\nL,D,13:00,03:00,1\nM,D,12:00,00:00,1\n",
+    counts: """
+      lake,date,shift,time,anglers
+      L,2026-06-01,D,14:00,2
+      L,2026-06-02,D,01:00,4
+      M,2026-06-01,D,14:00,1
+      M,2026-06-02,D,23:00,3
+      """,
+  }
+
+  expect_csv(files, """
+    L,season,,,hours,,complete,210.00,70.00,889.42,,5,5,
+    L,season,,,kept,,complete,35.00,35.00,444.71,,5,5,
+    L,season,,,kept,Bass,complete,35.00,35.00,444.71,,5,5,
+    L,season,,,released,,complete,0.00,0.00,0.00,,5,5,zero_error
+    L,season,,,released,Bass,complete,0.00,0.00,0.00,,5,5,zero_error
+    L,group,2026-06,weekday,hours,,complete,210.00,70.00,889.42,,5,5,
+    L,group,2026-06,weekday,kept,,complete,35.00,35.00,444.71,,5,5,
+    L,group,2026-06,weekday,kept,Bass,complete,35.00,35.00,444.71,,5,5,
+    L,group,2026-06,weekday,released,,complete,0.00,0.00,0.00,,5,5,zero_error
+    L,group,2026-06,weekday,released,Bass,complete,0.00,0.00,0.00,,5,5,zero_error
+    M,season,,,hours,,complete,120.00,60.00,762.36,,5,5,
+    M,season,,,kept,,unestimated,,,,,5,0,no_interviews
+    M,season,,,released,,unestimated,,,,,5,0,no_interviews
+    M,group,2026-06,weekday,hours,,complete,120.00,60.00,762.36,,5,5,
+    M,group,2026-06,weekday,kept,,unestimated,,,,,5,0,no_interviews
+    M,group,2026-06,weekday,released,,unestimated,,,,,5,0,no_interviews
+    """)
+}
