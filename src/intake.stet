@@ -117,6 +117,13 @@ fn ShiftRow.applies_to(self, key: GroupKey) -> Bool {
 }
 
 fn Intake.add_shift(edit self, row: ShiftRow) {
+  // Times that may have been typed on a 12-hour clock never make a shift of 12 hours or more.
+  claim before schedule(_, scheduled, _) {
+    if fits_12_hour_clock(scheduled.start) and fits_12_hour_clock(scheduled.end) {
+      scheduled.minutes() < 12 * 60
+    }
+  }
+
   probability = read_probability(row.probability)
     else fail Refusal { reason: "probability: must be from 0.000001 to 1" }
   shift = Shift { name: row.shift, start: row.start, end: row.end, probability }
@@ -128,6 +135,9 @@ fn Intake.add_shift(edit self, row: ShiftRow) {
     for _, edit lake in @lakes { schedule(edit lake, shift, row) }
   }
 }
+
+// From 1:00 to 12:59.
+spec fn fits_12_hour_clock(moment: ClockTime) -> Bool { 60 <= moment.minute < 13 * 60 }
 
 fn read_probability(number: F64) -> Probability? {
   Probability.of(try shifts.Chance.from_float(number, :half_even))

@@ -83,6 +83,26 @@ test "every mistake in shifts.csv is named" {
   ]
 }
 
+// The length that a lone shift is given, or none if it's refused.
+fn minutes_of_shift(start: Str, end: Str) -> Int? {
+  rows = shifts_header + ",,,Only,{start},{end},1"
+  lakes = read_survey(Files { ..valid, shifts: rows }) catch _ { return none }
+  lakes[0].groups.values()[0].shifts.values()[0].minutes()
+}
+
+fn on_12_hour_clock(minute: Int) -> Text {
+  "{(minute / 60 + 11) % 12 + 1}:{(minute % 60).zero_pad(2)}"
+}
+
+test "no shift that's typed on a 12-hour clock is taken to be longer than it was" {
+  for start in 0..1440 by 30 {
+    for minutes in 30..1440 by 30 {
+      found = minutes_of_shift(on_12_hour_clock(start), on_12_hour_clock(start + minutes))
+      expect (found else 0) <= minutes
+    }
+  }
+}
+
 test "a day's probabilities add up to 1, give or take rounding" {
   third = each("0.33", "0.333333333333333")
   thirds = ",,,A,06:00,10:00,{third}\n,,,B,10:00,14:00,{third}\n,,,C,14:00,18:00,{third}\n"
