@@ -108,7 +108,8 @@ fn draw_slots(edit rng: Rng) -> List<Slot> {
   count = 1 + rng.below(4)
   var start = rng.below(1440), percent_left = 99 + rng.below(3)
   List.filled_by(count, number => {
-    minutes = 3 + rng.below(1440 / count - 33)
+    var minutes = 3 + rng.below(1440 / count - 33)
+    if start < 13 * 60 { minutes = min(minutes, 1440 - start) }  // Any longer would be refused.
     percent = if number == count - 1 {
       min(percent_left, 100)
     } else {

@@ -128,6 +128,11 @@ fn Intake.add_shift(edit self, row: ShiftRow) {
     else fail Refusal { reason: "probability: must be from 0.000001 to 1" }
   shift = Shift { name: row.shift, start: row.start, end: row.end, probability }
   if shift.minutes() == 0 { fail Refusal { reason: "the shift ends as it starts" } }
+  if shift.suggests_12_hour_clock() {
+    fail Refusal {
+      reason: "the shift ends before it starts, so use the 24-hour clock, as in 18:00 for 6 pm",
+    }
+  }
 
   if row.lake is some(name) {
     schedule(edit @lake_named(name), shift, row)

@@ -103,6 +103,14 @@ test "no shift that's typed on a 12-hour clock is taken to be longer than it was
   }
 }
 
+test "a shift that ends before it starts has to start from 13:00 on, or end at 00:00" {
+  expect minutes_of_shift(each("00:02", "12:00", "12:59"), "00:01") is none
+  expect minutes_of_shift("12:00", each("01:00", "11:59")) is none
+  expect minutes_of_shift("13:00", "12:59") == 1439
+  expect minutes_of_shift("00:01", each("00:00", "24:00")) == 1439
+  expect minutes_of_shift("24:00", "06:00") == 360
+}
+
 test "a day's probabilities add up to 1, give or take rounding" {
   third = each("0.33", "0.333333333333333")
   thirds = ",,,A,06:00,10:00,{third}\n,,,B,10:00,14:00,{third}\n,,,C,14:00,18:00,{third}\n"

@@ -77,6 +77,12 @@ pub fn Shift.overlaps(self, other: Shift) -> Bool {
 
 pub fn Shift.runs_past_midnight(self) -> Bool { @end.minute < @start.minute }
 
+// 8:00 to 6:00 is far likelier to be a day than a night of 22 hours. That clock has no 00:00, and
+// nothing from 13:00 on.
+pub fn Shift.suggests_12_hour_clock(self) -> Bool {
+  @runs_past_midnight() and @start.minute < 13 * 60 and @end.minute != 0
+}
+
 // How many of its minutes are also in this shift of the next day.
 pub fn Shift.minutes_run_into(self, next: Shift) -> Int {
   next_start = minutes_per_day + next.start.minute
