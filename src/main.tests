@@ -1011,3 +1011,91 @@ test "a shift may run past midnight from 13:00, or up to it from earlier" with s
     M,group,2026-06,weekday,released,,unestimated,,,,,5,0,no_interviews
     """)
 }
+
+test "a lone day with half the weight leaves a merged group 2 degrees of freedom" with scenarios {
+  files = intake.Files {
+    ..small_survey,
+    lakes: "lake,first_day,last_day\nL,2026-06-01,2026-07-31\n",
+    counts: """
+      lake,date,shift,time,anglers
+      L,2026-06-01,D,09:00,20
+      L,2026-07-01,D,09:00,5
+      L,2026-07-02,D,09:00,15
+      L,2026-07-03,D,09:00,5
+      L,2026-07-06,D,09:00,15
+      L,2026-07-07,D,09:00,5
+      L,2026-07-08,D,09:00,15
+      L,2026-07-09,D,09:00,5
+      L,2026-07-10,D,09:00,15
+      """,
+    interviews: "lake,date,shift,interview,anglers,hours,trip\n",
+    catches: "lake,date,interview,species,kept,released\n",
+  }
+
+  rows = """
+    L,season,,,hours,,partial,6700.00,2128.78,9160.13,,61,45,merged not_sampled
+    L,season,,,kept,,unestimated,,,,,61,0,merged not_sampled no_interviews
+    L,season,,,released,,unestimated,,,,,61,0,merged not_sampled no_interviews
+    L,group,2026-06+2026-07,weekday,hours,,complete,6700.00,2128.78,9160.13,,45,45,merged
+    L,group,2026-06+2026-07,weekday,kept,,unestimated,,,,,45,0,merged no_interviews
+    L,group,2026-06+2026-07,weekday,released,,unestimated,,,,,45,0,merged no_interviews
+    L,group,2026-06,weekend,hours,,unestimated,,,,,8,0,not_sampled
+    L,group,2026-06,weekend,kept,,unestimated,,,,,8,0,not_sampled
+    L,group,2026-06,weekend,released,,unestimated,,,,,8,0,not_sampled
+    L,group,2026-07,weekend,hours,,unestimated,,,,,8,0,not_sampled
+    L,group,2026-07,weekend,kept,,unestimated,,,,,8,0,not_sampled
+    L,group,2026-07,weekend,released,,unestimated,,,,,8,0,not_sampled
+    ,all_lakes,,,hours,,partial,6700.00,2128.78,9160.13,,61,45,merged not_sampled
+    ,all_lakes,,,kept,,unestimated,,,,,61,0,merged not_sampled no_interviews
+    ,all_lakes,,,released,,unestimated,,,,,61,0,merged not_sampled no_interviews
+    """
+  expect_csv(files, rows, "--format csv --merge-thin --all-lakes")
+}
+
+test "equal weights keep their degrees of freedom, and unequal ones round down" with scenarios {
+  files = intake.Files {
+    ..small_survey,
+    lakes: "lake,first_day,last_day\nL,2026-06-29,2026-07-02\nM,2026-06-29,2026-07-09\n",
+    counts: """
+      lake,date,shift,time,anglers
+      L,2026-06-29,D,09:00,2
+      L,2026-06-30,D,09:00,4
+      L,2026-07-01,D,09:00,6
+      L,2026-07-02,D,09:00,9
+      M,2026-06-29,D,09:00,8
+      M,2026-07-01,D,09:00,1
+      M,2026-07-02,D,09:00,2
+      M,2026-07-03,D,09:00,3
+      M,2026-07-06,D,09:00,4
+      M,2026-07-07,D,09:00,5
+      """,
+    interviews: """
+      lake,date,shift,interview,anglers,hours,trip
+      L,2026-07-01,D,1,1,2,finished
+      L,2026-07-02,D,1,1,2,finished
+      """,
+    catches: "lake,date,interview,species,kept,released\nL,2026-07-01,1,Bass,1,0\n",
+  }
+
+  expect_merged_csv(files, """
+    L,season,,,hours,,complete,210.00,59.72,190.03,,4,4,merged
+    L,season,,,kept,,complete,45.00,49.92,158.83,,4,4,merged borrowed_rate
+    L,season,,,kept,Bass,complete,45.00,49.92,158.83,,4,4,merged borrowed_rate
+    L,season,,,released,,complete,0.00,0.00,0.00,,4,4,merged borrowed_rate zero_error
+    L,season,,,released,Bass,complete,0.00,0.00,0.00,,4,4,merged borrowed_rate zero_error
+    L,group,2026-06+2026-07,weekday,hours,,complete,210.00,59.72,190.03,,4,4,merged
+    L,group,2026-06+2026-07,weekday,kept,,complete,45.00,49.92,158.83,,4,4,merged borrowed_rate
+    L,group,2026-06+2026-07,weekday,kept,Bass,complete,45.00,49.92,158.83,,4,4,merged borrowed_rate
+    L,group,2026-06+2026-07,weekday,released,,complete,0.00,0.00,0.00,,4,4,merged borrowed_rate zero_error
+    L,group,2026-06+2026-07,weekday,released,Bass,complete,0.00,0.00,0.00,,4,4,merged borrowed_rate zero_error
+    M,season,,,hours,,partial,370.00,109.68,304.46,,11,9,merged not_sampled
+    M,season,,,kept,,unestimated,,,,,11,0,merged not_sampled no_interviews
+    M,season,,,released,,unestimated,,,,,11,0,merged not_sampled no_interviews
+    M,group,2026-06+2026-07,weekday,hours,,complete,370.00,109.68,304.46,,9,9,merged
+    M,group,2026-06+2026-07,weekday,kept,,unestimated,,,,,9,0,merged no_interviews
+    M,group,2026-06+2026-07,weekday,released,,unestimated,,,,,9,0,merged no_interviews
+    M,group,2026-07,weekend,hours,,unestimated,,,,,2,0,not_sampled
+    M,group,2026-07,weekend,kept,,unestimated,,,,,2,0,not_sampled
+    M,group,2026-07,weekend,released,,unestimated,,,,,2,0,not_sampled
+    """)
+}
