@@ -257,3 +257,44 @@ test "merging restores the margins that lost visits cost, and they nearly always
     expect 0.96 <= F64(reached.count(is_hit => is_hit)) / F64(reached.size) <= 0.99
   }
 }
+
+// A gamma distribution, whose standard deviation is half its mean.
+fn draw_anglers(mean: F64, edit rng: random.Rng) -> Int {
+  anglers = List.filled_by(4, _ => -(1.0 - rng.float()).ln() * mean / 4.0).sum()
+  anglers.round().to_int() else panic("it's finite")
+}
+
+// Merges one weekday of a busy June with some of a July that's half as busy, in 2,000 summers.
+// Returns the share of margins that reach the weekdays' true hours.
+fn share_reached(july_days: Int, edit rng: random.Rng) -> F64 {
+  opening = Date.of(2026, 6, 1) else panic("that's a date")
+  closing = Date.of(2026, 7, 31) else panic("that's a date")
+  months = opening.through(closing).filter(date => date.weekday() <= 5).group_by(date => date.month)
+  var hits = 0
+  for _ in 0..2000 {
+    var counts = List<Text>(), truth = 0.0
+    for month, dates in months {
+      (mean, sampled) = if month == 6 { (20.0, 1) } else { (10.0, july_days) }
+      for position, date in dates {
+        anglers = draw_anglers(mean, edit rng)
+        truth += 10.0 * F64(anglers)
+        if position < sampled { counts.push("{"{date}"[5..]},Day,10:00,{anglers}") }
+      }
+    }
+
+    lakes = intake.read_survey(pond("06-01", "07-31", counts.map(row => row[..])))
+    found = results.figures(Grouping(lakes[0], merges_thin: true))[0].season
+    :measured(_, margin) = found.error else panic("two days were sampled")
+    if found.value is some(value) and value.is_near(truth, margin) { hits += 1 }
+  }
+
+  F64(hits) / 2000.0
+}
+
+// These fall short of 95%, and README.md gives them.
+test "a merged margin mostly reaches the truth, however unevenly its months were sampled" {
+  set_time_limit(120s)
+  (july_days, share) = each((2, 0.92), (4, 0.93), (8, 0.91), (23, 0.87))
+  var rng = random.new(1)
+  expect share_reached(july_days, edit rng).is_near(share, 0.02)
+}

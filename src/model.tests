@@ -110,6 +110,23 @@ fn variance(months: [Stratum], measure: Measure) -> F64? {
   (n - 1.0) / n * totals.sum(one => (one - totals.sum() / n).powi(2))
 }
 
+fn degrees_of_freedom(months: [Stratum]) -> Int {
+  sampled = sampled_days(all_visits(months))
+  if months.size == 1 or sampled == 2 { return sampled - 1 }
+
+  // Scaling all the weights alike makes them whole, so nothing is rounded until the end.
+  var scale = 1, sum = 0, squares = 0
+  for stratum in months { scale *= sampled_days(stratum.visits) }
+  for stratum in months {
+    days = sampled_days(stratum.visits)
+    day_weight = stratum.dates.size * scale / days
+    sum += days * day_weight
+    squares += days * day_weight * day_weight
+  }
+
+  max(sum * sum / squares - 1, 2)
+}
+
 // The months of each group that a report should show.
 pub fn groups(site: Site, merges_thin: Bool = false) -> List<List<Stratum>> {
   var found: List<List<Stratum>> = site.strata.map(stratum => List.filled(1, stratum))
@@ -160,7 +177,7 @@ pub fn answer(added: [List<Stratum>], measure: Measure) -> Answer {
     found.days_covered += days_in(months)
     if variance(months, measure) is some(part) {
       variances += part
-      spread += part * part / F64(sampled_days(all_visits(months)) - 1)
+      spread += part * part / F64(degrees_of_freedom(months))
     } else {
       is_error_known = false
     }
