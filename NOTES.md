@@ -19,6 +19,7 @@
 12. `--all-lakes` changes nothing that's printed without it, and the report is always the one that the options asked for.
 13. Each lake is added into the total for all lakes exactly once.
 14. Nothing typed in an ignored column silently loses a row or changes a figure.
+15. No group has more degrees of freedom than its sampled days less one, so a merged group's effective days never narrow a margin. They change no estimate or standard error, and no margin that leaves that group out.
 
 ## Other rules
 - Names of lakes, shifts, interviews and species match whatever their case. A species is reported as it was first spelled, and only at lakes where catches.csv names it and in the total for all lakes.

@@ -24,11 +24,15 @@ pub fn Estimate.zeroed(self) -> Estimate {
 
 // Estimates a total from a group's sampled days, and measures its error by how far it moves when
 // each day is left out in turn. `expand` returns none for days that are too little to go on, and
-// is never given an empty list.
+// is never given an empty list. `weight` is what `expand` gives a day in its mean.
 //
 // There's no finite population correction. Even if every day is sampled, only parts of each are
 // seen, and the uncorrected spread between days takes in that error too.
-pub fn jackknife<Day: Copy>(days: [Day], expand: fn([Day]) -> F64?) -> Estimate {
+pub fn jackknife<Day: Copy>(
+  days: [Day],
+  weight: fn(Day) -> F64,
+  expand: fn([Day]) -> F64?,
+) -> Estimate {
   claim if days.is_empty() { result is :unestimated }
   claim if days.size == 1 { result is not :measured(_) }
   claim if not days.is_empty() { identical(result.value(), expand(days)) }
@@ -47,7 +51,21 @@ pub fn jackknife<Day: Copy>(days: [Day], expand: fn([Day]) -> F64?) -> Estimate 
   }
 
   variance = sum_of_squares(replicates) * F64(days.size - 1) / F64(days.size)
-  :measured(Measured { value, variance, degrees_of_freedom: days.size - 1 })
+  :measured(Measured { value, variance, degrees_of_freedom: degrees_for(days.map(weight)) })
+}
+
+// An estimate that rests mostly on one day is about as unsure as one from few days, however many
+// others there are. Equal weights give one less than the number of days.
+fn degrees_for(weights: [F64]) -> Size {
+  if weights.size == 2 { return 1 }
+
+  effective_days = weights.sum().powi(2) / weights.sum(weight => weight * weight)
+  max(round_down(effective_days) - 1, 2)
+}
+
+// The nudge keeps a whole number that came out a hair low from being rounded down.
+pub fn round_down(days: F64) -> Int {
+  (days + 1e-9).floor().to_int() else panic("it's at most the number of days")
 }
 
 // Adds up the squared distances from the mean. Subtracting the first value makes that exactly zero

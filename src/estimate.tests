@@ -1,4 +1,4 @@
-fn over_ten_days(days: [F64]) -> Estimate { jackknife(days, kept => 10.0 * mean(kept)) }
+fn over_ten_days(days: [F64]) -> Estimate { jackknife(days, _ => 1.0, kept => 10.0 * mean(kept)) }
 
 test "no days give no estimate, and one day gives no error" {
   expect over_ten_days([]) == :unestimated
@@ -19,5 +19,28 @@ test "the error of a mean is the textbook's" (daily_hours: DaysOfAMonth) {
 }
 
 test "an estimate that depends on one of its days has an unknown error" {
-  expect jackknife([1, 2, 3], kept => if kept.has(2) { 5.0 } else { none }) == :error_unknown(5.0)
+  expect jackknife([1, 2, 3], _ => 1.0, kept => if kept.has(2) { 5.0 } else { none })
+    == :error_unknown(5.0)
+}
+
+fn degrees_of(weights: [F64]) -> Int {
+  :measured(result) =
+    jackknife(weights, weight => weight, _ => 1.0) else panic("two days are enough")
+  result.degrees_of_freedom
+}
+
+test "equal weights give one less than the number of days, however they're rounded" {
+  for days in 2..=62 {
+    for month_days in 1..=31 {
+      for sampled in 1..=month_days {
+        expect degrees_for(List.filled(days, F64(month_days) / F64(sampled))) == days - 1
+      }
+    }
+  }
+}
+
+test "weights never add degrees of freedom, or leave fewer than three days would have" (
+  sizes: DaysOfAMonth,
+) {
+  expect min(sizes.size - 1, 2) <= degrees_of(sizes.map(size => 1.0 + F64(size) / 7.0)) < sizes.size
 }

@@ -17,7 +17,7 @@ pub fn hours_fished(group: Group) -> Estimate {
     weight: day_weight(group, day),
   })
 
-  jackknife(days, kept => F64(group.dates.size) * weighted_mean(kept))
+  jackknife(days, day => day.weight, kept => F64(group.dates.size) * weighted_mean(kept))
 }
 
 pub fn fish_caught(group: Group, target: Target) -> Estimate {
@@ -27,7 +27,7 @@ pub fn fish_caught(group: Group, target: Target) -> Estimate {
   claim if group.sampled_days.count(day => has_interviews(day)) >= 2 { result is :measured(_) }
 
   // The rate that shifts borrow rests on every interview in the group.
-  claim before jackknife<DayCatch>(days, _) {
+  claim before jackknife<DayCatch>(days, _, _) {
     days.sum(day => day.interviews.effort) == group.sampled_days.sum(day => day_effort(day))
   }
 
@@ -60,7 +60,7 @@ fn expand_catch(days: [DayCatch], days_in_group: Int) -> Estimate {
     others.sum(day => day.interviews.effort) == 0 and others.any(day => day.has_anglers)
   }
 
-  jackknife(days, kept => F64(days_in_group) * try mean_daily_catch(kept))
+  jackknife(days, day => day.weight, kept => F64(days_in_group) * try mean_daily_catch(kept))
 }
 
 // A sampled group's catch can be estimated if anyone was interviewed, or nobody was counted.

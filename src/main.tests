@@ -414,9 +414,9 @@ test "a month with no interviews is merged with the next, and borrows its rate" 
     ["05-28,1,Bass,2,0", "07-01,1,Bass,1,0", "07-03,1,Bass,1,0"],
   )
   expect_merged_csv(files, """
-    Pond,season,,,hours,,partial,820.00,244.38,777.60,,37,27,merged not_sampled
-    Pond,season,,,kept,,partial,220.00,175.87,559.62,,37,27,merged not_sampled borrowed_rate
-    Pond,season,,,kept,Bass,partial,220.00,175.87,559.62,,37,27,merged not_sampled borrowed_rate
+    Pond,season,,,hours,,partial,820.00,244.38,1051.55,,37,27,merged not_sampled
+    Pond,season,,,kept,,partial,220.00,175.87,756.78,,37,27,merged not_sampled borrowed_rate
+    Pond,season,,,kept,Bass,partial,220.00,175.87,756.78,,37,27,merged not_sampled borrowed_rate
     Pond,season,,,released,,partial,0.00,0.00,0.00,,37,27,merged not_sampled borrowed_rate zero_error
     Pond,season,,,released,Bass,partial,0.00,0.00,0.00,,37,27,merged not_sampled borrowed_rate zero_error
     Pond,group,2026-05,weekday,hours,,complete,40.00,20.00,254.12,,2,2,
@@ -429,9 +429,9 @@ test "a month with no interviews is merged with the next, and borrows its rate" 
     Pond,group,2026-05,weekend,kept,Bass,unestimated,,,,,2,0,not_sampled
     Pond,group,2026-05,weekend,released,,unestimated,,,,,2,0,not_sampled
     Pond,group,2026-05,weekend,released,Bass,unestimated,,,,,2,0,not_sampled
-    Pond,group,2026-06+2026-07,weekday,hours,,complete,780.00,243.56,774.99,,25,25,merged
-    Pond,group,2026-06+2026-07,weekday,kept,,complete,210.00,175.59,558.72,,25,25,merged borrowed_rate
-    Pond,group,2026-06+2026-07,weekday,kept,Bass,complete,210.00,175.59,558.72,,25,25,merged borrowed_rate
+    Pond,group,2026-06+2026-07,weekday,hours,,complete,780.00,243.56,1048.02,,25,25,merged
+    Pond,group,2026-06+2026-07,weekday,kept,,complete,210.00,175.59,755.55,,25,25,merged borrowed_rate
+    Pond,group,2026-06+2026-07,weekday,kept,Bass,complete,210.00,175.59,755.55,,25,25,merged borrowed_rate
     Pond,group,2026-06+2026-07,weekday,released,,complete,0.00,0.00,0.00,,25,25,merged borrowed_rate zero_error
     Pond,group,2026-06+2026-07,weekday,released,Bass,complete,0.00,0.00,0.00,,25,25,merged borrowed_rate zero_error
     Pond,group,2026-06,weekend,hours,,unestimated,,,,,8,0,not_sampled

@@ -1,5 +1,5 @@
 // Adds up the groups' estimates, and keeps track of what they leave out.
-import ./estimate { Estimate, Measured }
+import ./estimate { Estimate, Measured, round_down }
 
 // One group's share of a total.
 pub data Part { days: Size, estimate: Estimate }
@@ -66,9 +66,7 @@ fn margin(groups: [Measured]) -> F64 {
   degrees =
     1.0 / groups.sum(group => (group.variance / variance).powi(2) / F64(group.degrees_of_freedom))
 
-  // The nudge keeps a whole number that came out a hair low from being rounded down.
-  whole_degrees = (degrees + 1e-9).floor().to_int() else panic("it's at most the number of days")
-  student_t(whole_degrees) * variance.sqrt()
+  student_t(round_down(degrees)) * variance.sqrt()
 }
 
 // The 97.5th percentile of Student's t, for 1 degree of freedom and up.

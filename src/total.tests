@@ -18,6 +18,16 @@ test "one group keeps its own degrees of freedom" {
   expect add_up([measured_part(1.0, 1.0, degrees)]).error == :measured(1.0, t_table[degrees - 1])
 }
 
+test "fewer degrees of freedom in a group never narrow a total's margin" (
+  first: (u8, u8),
+  second: (u8, u8),
+) {
+  other = Measured { value: 0.0, variance: F64(second.0), degrees_of_freedom: 1 + Int(second.1) }
+  fewer = Measured { value: 0.0, variance: F64(first.0), degrees_of_freedom: 1 + Int(first.1) }
+  more = Measured { ..fewer, degrees_of_freedom: fewer.degrees_of_freedom + 1 }
+  expect margin([fewer, other]) >= margin([more, other])
+}
+
 test "a total says how many days it covers" {
   expect add_up([unsampled]) == Total { days: 8, days_covered: 0, value: none, error: :unknown }
   expect add_up([unsampled, single_day])
