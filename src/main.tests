@@ -1099,3 +1099,50 @@ test "equal weights keep their degrees of freedom, and unequal ones round down" 
     M,group,2026-07,weekend,released,,unestimated,,,,,2,0,not_sampled
     """)
 }
+
+test "words may be capitalized, and ignored columns may share a name" with scenarios {
+  files = intake.Files {
+    ..small_survey,
+    shifts: """
+      day_type,shift,start,end,probability
+      Weekday,D,08:00,18:00,1
+      WEEKEND,D,06:00,18:00,1
+      """,
+    counts: """
+      lake,date,shift,time,anglers,notes,Notes
+      L,2026-06-01,D,09:00,2,rain,cold
+      L,2026-06-02,D,09:00,4,,
+      """,
+    interviews: """
+      lake,date,shift,interview,anglers,hours,trip
+      L,2026-06-01,D,1,1,2,Finished
+      L,2026-06-01,D,2,1,3,UNFINISHED
+      L,2026-06-02,D,1,1,2,finished
+      """,
+  }
+
+  expect_csv(files, """
+    L,season,,,hours,,complete,150.00,50.00,635.30,,5,5,
+    L,season,,,kept,,complete,16.67,16.67,211.77,,5,5,
+    L,season,,,kept,Bass,complete,16.67,16.67,211.77,,5,5,
+    L,season,,,released,,complete,0.00,0.00,0.00,,5,5,zero_error
+    L,season,,,released,Bass,complete,0.00,0.00,0.00,,5,5,zero_error
+    L,group,2026-06,weekday,hours,,complete,150.00,50.00,635.30,,5,5,
+    L,group,2026-06,weekday,kept,,complete,16.67,16.67,211.77,,5,5,
+    L,group,2026-06,weekday,kept,Bass,complete,16.67,16.67,211.77,,5,5,
+    L,group,2026-06,weekday,released,,complete,0.00,0.00,0.00,,5,5,zero_error
+    L,group,2026-06,weekday,released,Bass,complete,0.00,0.00,0.00,,5,5,zero_error
+    """)
+}
+
+test "a column that's read can't appear twice" with scenarios {
+  counts = """
+    lake,date,shift,time,anglers,Anglers
+    L,2026-06-01,D,09:00,2,3
+    L,2026-06-02,D,09:00,4,5
+    """
+  expect_refusal(
+    intake.Files { ..small_survey, counts },
+    "counts.csv:1: two columns have the same name",
+  )
+}
