@@ -1,3 +1,4 @@
+import random
 import ./draws
 import ./export
 import ./grouping { Grouping }
@@ -280,6 +281,21 @@ test "names match whatever their case, in every file" {
   interviews = files.interviews + "Étang,2026-06-01,Journée,AB,1,2,finished\n"
   expect mistakes(Files { ..files, interviews })
     == ["interviews.csv:3: Étang already has an interview AB on 2026-06-01"]
+}
+
+fn in_any_case(text: Str, edit rng: random.Rng) -> Text {
+  text.bytes.map(byte => if rng.below(2) == 0 { byte.upper_ascii() } else { byte }).utf8_lossy()
+}
+
+// Lakes and species are reported as lakes.csv and catches.csv spell them, so those are left alone.
+test "no capital letter in shifts, counts or interviews changes the report" (seed: u32) {
+  var rng = random.new(seed)
+  files = draws.survey(seed).files()
+  shifts = in_any_case(files.shifts, edit rng)
+  counts = in_any_case(files.counts, edit rng)
+  interviews = in_any_case(files.interviews, edit rng)
+  expect export.to_csv(read_survey(Files { ..files, shifts, counts, interviews }))
+    == export.to_csv(read_survey(files))
 }
 
 test "hours are rounded to four places" {

@@ -103,3 +103,36 @@ test "a heading of two lines is accepted, even in a file with no rows" {
   header = each("number,a,b,\"two\nlines\"", "number,a,\"two\nlines\",b", "\"two\nlines\",number")
   expect mistakes_in(header).is_empty()
 }
+
+data SizedRow { number: Int, size: Int? }
+SizedRow is csv.Csv
+
+// Headings as they're typed, and the cell under each. `size` is an optional column.
+table Heading  | typed: Str          | cell: Str {
+  number       | "number"            | "7"
+  number_again | " Number"           | "7"
+  size         | "SIZE"              | "3"
+  notes        | "notes"             | "1"
+  notes_again  | "Notes "            | "2"
+  two_lines    | "\"more\r\nnotes\"" | "4"
+  blank        | ""                  | "5"
+  digit        | "1"                 | "6"
+}
+
+test "a header is accepted just when no column that's read is missing or repeated" {
+  headings = List.filled_by(each(2..5), _ => each(Heading.all))
+  header = headings.map(heading => heading.typed).join(",")
+  text = "\u{feff}\r\n{header}\r\n{headings.map(heading => heading.cell).join(",")}\r\n"
+  var found = List<SizedRow>()
+  each_row<SizedRow>("any.csv", text, ["size"], row => found.push(row)) catch e {
+    expect not e.messages.is_empty() and found.is_empty()
+  }
+
+  numbers = headings.count(heading => heading is :number | :number_again)
+  sizes = headings.count(heading => heading == :size)
+  if numbers == 1 and sizes <= 1 {
+    expect found == [SizedRow { number: 7, size: if sizes == 1 { 3 } else { none } }]
+  } else {
+    expect found.is_empty()
+  }
+}
