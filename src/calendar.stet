@@ -4,6 +4,16 @@ import time { Date, YearMonth }
 // A holiday is a weekend day, since people fish then as they do on a Saturday.
 pub type DayType = weekday | weekend
 
+pub DayType is Shown {
+  fn text(self) -> Text { "{@name}" }
+}
+
+pub DayType is FromText {
+  misfit = "must be one of the allowed values (weekday, weekend)"
+
+  fn read(text: Str) -> DayType? { DayType.from_name(text.lower_ascii()) }
+}
+
 pub data GroupKey { month: YearMonth, day_type: DayType }
 
 pub fn GroupKey.label(self) -> Text { "{@month} {@day_type.name}s" }

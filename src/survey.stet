@@ -66,6 +66,16 @@ pub type TripHours = Hours where 0 < it <= 24  // Any more is taken for minutes 
 pub type PartySize = u32 where it >= 1
 pub type Trip = finished | unfinished
 
+pub Trip is Shown {
+  fn text(self) -> Text { "{@name}" }
+}
+
+pub Trip is FromText {
+  misfit = "must be one of the allowed values (finished, unfinished)"
+
+  fn read(text: Str) -> Trip? { Trip.from_name(text.lower_ascii()) }
+}
+
 // `hours` is how long the party had fished when it was asked, and `catches` is for the whole party.
 pub data Interview { anglers: PartySize, hours: TripHours, trip: Trip, catches: List<Catch> = [] }
 
