@@ -32,7 +32,6 @@
 - These rows are refused: a count outside its season or its shift, an interview in a shift with no count, a catch with no interview, an interview with no anglers or no hours, and a second row for the same lake, shift, count, interview or catch.
 - A lone CR in a quoted cell counts as a line break.
 - A header of several lines can look wider than its rows. So unless a row of one line has as many cells, a whole row is taken to have only the header's cells up to its first line break, or the required columns and one more if that's larger.
-- No two columns of a file may have the same name, even if they're ignored.
 - Mistakes are listed for one file at a time, and a row that isn't valid CSV ends that list.
 - A group in which nobody was counted has a catch of zero, even with no interviews, and even if a clerk saw fish.
 - Two or more sampled days that agree exactly give an error of zero, and both reports warn of it.

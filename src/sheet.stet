@@ -15,8 +15,10 @@ pub fn each_row<T: csv.Csv + Owned>(
   optional_columns: [Str],
   accept: fn(T) fails Refusal,
 ) {
-  required = csv.column_names<T>().filter(column => not optional_columns.has(column))
-  var reader = open(file_name, text, required.size) catch csv.ParseError(e) {
+  columns = csv.column_names<T>()
+  required = columns.filter(column => not optional_columns.has(column))
+  plain = with_plain_header(file_name, text, columns, required.size)
+  var reader = csv.named_reader(plain, ',') catch e {
     fail Mistakes { messages: [malformed(file_name, e)] }
   }
 
@@ -52,14 +54,25 @@ pub fn each_row<T: csv.Csv + Owned>(
   if not messages.is_empty() { fail Mistakes { messages } }
 }
 
-fn open(file_name: Str, text: Str, required_columns: Int) -> csv.Reader {
-  var reader = csv.named_reader(text, ',')
-  if hides_rows(reader.names, sure_width(text, reader.names, required_columns)) {
+// Puts the names of `columns` in lower case, and numbers the other columns, since a csv.Reader lets
+// no two share a name. Every row stays on its line.
+fn with_plain_header(file_name: Str, text: Str, columns: [Text], required_columns: Int) -> Text {
+  var reader = csv.reader(text, ',')
+  has_header = reader.next() catch e { fail Mistakes { messages: [malformed(file_name, e)] } }
+  if not has_header { return "" }
+  if hides_rows(reader.row, sure_width(text, reader.row, required_columns)) {
     fail Mistakes { messages: [stray_quote(file_name, reader.line)] }
   }
 
-  reader.rename_columns(name => name.trim().lower_ascii())
-  reader
+  var names = reader.row.map(cell => cell.trim().lower_ascii())
+  for position, edit name in names {
+    if not columns.has(name) { name = "{position}" }
+  }
+
+  header_lines = 1 + reader.row.sum(cell => cell.count("\n"))
+  var rows = text
+  for _ in 1..reader.line + header_lines { rows = rows.cut('\n').1 else "" }
+  "\n".repeat(reader.line - 1) + names.join(",") + "\n".repeat(header_lines) + rows
 }
 
 // Two quotes that were typed on different lines, such as ditto marks, make one valid row of all

@@ -136,3 +136,13 @@ test "a header is accepted just when no column that's read is missing or repeate
     expect found.is_empty()
   }
 }
+
+test "a mistake keeps its line, below blank lines and a header of several" {
+  line_break = each("\n", "\r\n")
+  lines: [Str] = ["\u{feff}", "", "\"a", "b\",Number,\"a", "b\"", "", ",1,", ",one,"]
+  expect mistakes_in(lines.join(line_break)) == ["any.csv:8: number: must be a whole number"]
+}
+
+test "a row isn't taken for the header when the only heading is ignored" {
+  expect mistakes_in("notes\nnumber\n1\n") == ["any.csv: there's no column named number"]
+}
