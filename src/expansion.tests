@@ -66,6 +66,16 @@ test "a shift lasts to the minute, and may run past midnight" {
   expect fish.is_near(1.5 * length, 1e-9)
 }
 
+// The files can't show that slip, and README.md warns of it.
+test "a night is one sampled day only if its counts have the date on which it started" {
+  night: [Str] = ["Night,22:00,04:00,1"]
+  expect weekday_hours(june_lake(["01,Night,23:00,4", "01,Night,01:00,2"], shifts: night))
+    == :error_unknown(22.0 * 18.0)
+
+  misdated = june_lake(["01,Night,23:00,4", "02,Night,01:00,2"], shifts: night)
+  expect is_about(weekday_hours(misdated), 22.0 * 18.0, 22.0 * 6.0)
+}
+
 // A day's shifts, with the anglers who fish all through each and the fish that each keeps an hour.
 table Period | times: Str    | length: F64 | anglers: Int | rate: Int {
   dawn       | "04:30,09:00" | 4.5         | 7            | 3
