@@ -9,7 +9,7 @@
 2. An interview with no catch always counts toward effort, so it never raises the catch of a group, or of a season whose groups stay the same. It may when it changes what's merged. That effort is the fishing time that catch is divided by, and no trip is too short for it.
 3. A group with no samples is reported as unestimated, never as zero, and a total that leaves it out says so, for a season or for all lakes.
 4. A group with a single sampled day never claims zero error, and nor does a total that includes it.
-5. A shift that is seldom drawn, or a long trip that is often met, doesn't tilt the totals.
+5. A shift that is seldom drawn, or a long trip that is often met, doesn't tilt the totals. The one exception is a borrowed catch rate, which leans toward the shift that's drawn most often.
 6. No row of the survey is silently dropped or counted twice. A row that can't be used stops the report, and is named.
 7. No hour of the season is estimated twice.
 8. Every warning that the text report gives a group is on that group's rows in the CSV, for the measures that it's about, and on the `season` and `all_lakes` rows that add them up.

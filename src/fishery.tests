@@ -298,3 +298,48 @@ test "a merged margin mostly reaches the truth, however unevenly its months were
   var rng = random.new(1)
   expect share_reached(july_days, edit rng).is_near(share, 0.02)
 }
+
+// Five weekdays have 10 anglers in each of two 6-hour shifts, who keep 1.5 fish an hour in the
+// morning and 0.5 after it, or 600 in all. Four are sampled. Returns the mean estimate over every
+// draw of their shifts, and of which visits get no interview, that gives one.
+fn mean_catch(morning_chance: F64, missed_chance: F64) -> F64 {
+  shifts = [",AM,06:00,12:00,{morning_chance}", ",PM,12:00,18:00,{1.0 - morning_chance}"]
+  var sum = 0.0, chances = 0.0
+  for draw in 0..4.pow(4) {
+    var rows = Rows {}, chance = 1.0
+    for day in 0..4 {
+      visit = draw / 4.pow(day) % 4
+      (is_morning, is_missed) = (visit % 2 == 0, visit >= 2)
+      date = "06-0{day + 1}"
+      (shift, kept) = if is_morning { ("AM", 3) } else { ("PM", 1) }
+      chance *= if is_morning { morning_chance } else { 1.0 - morning_chance }
+      chance *= if is_missed { missed_chance } else { 1.0 - missed_chance }
+      rows.counts.push("{date},{shift},12:00,10")
+      if is_missed { continue }
+      rows.interviews.push("{date},{shift},1,1,2,finished")
+      rows.catches.push("{date},1,Pike,{kept},0")
+    }
+
+    files = pond(
+      "06-01",
+      "06-05",
+      rows.counts.map(row => row[..]),
+      rows.interviews.map(row => row[..]),
+      rows.catches.map(row => row[..]),
+      shifts.map(row => row[..]),
+    )
+    lakes = intake.read_survey(files)
+    fish = results.figures(Grouping(lakes[0]))[1].season.value else continue
+    sum += chance * fish
+    chances += chance
+  }
+
+  sum / chances
+}
+
+// This is the exception to rule 5 in NOTES.md, and README.md warns of it.
+test "a borrowed rate leans toward the shift that's drawn most often" {
+  (morning_chance, with_borrowing) = each((0.2, 547.0), (0.5, 600.0), (0.8, 653.0))
+  expect mean_catch(morning_chance, missed_chance: 0.3).is_near(with_borrowing, 0.5)
+  expect mean_catch(morning_chance, missed_chance: 0.0).is_near(600.0, 1e-6)
+}
