@@ -1,7 +1,6 @@
 # Notes
 
 ## Open questions
-- In the total for all lakes, is the zero of a lake that doesn't list a species certain? The ticket only says that such a lake adds zero. Rules 3 and 4 forbid taking an unsampled group for zero, or one sampled day for no error, so the lake is treated as if it listed the species and none was caught. The estimate is the same either way. But that lake's unestimated days aren't covered, and its unknown error leaves the species with a lower bound and no margin.
 - Should more be done about ditto marks in a row that also lacks a cell? Two such rows have fewer commas than two whole ones, so they pass for one row with a note, and the second is lost, against rules 6 and 14. Counting commas can't tell them from a real note, which has to be accepted, so README.md gives it as a limit.
 
 ## Rules that must always hold
@@ -20,6 +19,7 @@
 13. Each lake is added into the total for all lakes exactly once.
 14. Nothing typed in an ignored column silently loses a row or changes a figure.
 15. No group has more degrees of freedom than its sampled days less one, so a merged group's effective days never narrow a margin. They change no estimate or standard error, and no margin that leaves that group out.
+16. In the total for all lakes, a lake that doesn't list a species adds zero to it, but its gaps and unknown error still count, as if it listed the species and none was caught.
 
 ## Other rules
 - Names of lakes, shifts, interviews and species match whatever their case. A species is reported as it was first spelled, and only at lakes where catches.csv names it and in the total for all lakes.
