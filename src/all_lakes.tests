@@ -51,15 +51,17 @@ fn kept(take species: Text?) -> Quantity { :fish(Target { fate: :kept, species }
 // The bass kept at a lake that has 2,816 ± 2,816 of them, and at another that lists none.
 fn bass_with(other: Lake) -> Total {
   lake = june_lake(
-    ["01,AM,07:00,4", "02,AM,07:00,4", "06,AM,07:00,0", "07,AM,07:00,0"],
-    ["01,AM,a,1,2,finished", "02,AM,a,1,2,finished"],
-    ["01,a,Bass,4,0"],
+    ["06-01,AM,07:00,4", "06-02,AM,07:00,4", "06-06,AM,07:00,0", "06-07,AM,07:00,0"],
+    ["06-01,AM,a,1,2,finished", "06-02,AM,a,1,2,finished"],
+    ["06-01,a,Bass,4,0"],
   )
   found = totals_of([other, lake])
   (found.first_where(row => row.0 == kept("Bass")) else panic("a lake lists bass")).1
 }
 
-const nobody: [Str] = ["01,AM,07:00,0", "02,AM,07:00,0", "06,AM,07:00,0", "07,AM,07:00,0"]
+const nobody: List<Text> = [
+  "06-01,AM,07:00,0", "06-02,AM,07:00,0", "06-06,AM,07:00,0", "06-07,AM,07:00,0",
+]
 
 test "a lake that doesn't list a species adds zero to it" {
   expect bass_with(june_lake(nobody)) == Total {
@@ -73,7 +75,7 @@ test "a lake that doesn't list a species adds zero to it" {
 test "its unsampled days, and those with no interviews, aren't taken for zero" {
   (counts, days_covered) = each((nobody[..0], 30), (nobody[..2], 52))
   expect bass_with(june_lake(counts)).days_covered == days_covered
-  expect bass_with(june_lake(nobody + ["03,AM,07:00,5"])).days_covered == 38
+  expect bass_with(june_lake(nobody + ["06-03,AM,07:00,5"])).days_covered == 38
 }
 
 test "its single sampled day doesn't claim zero error" {

@@ -1,4 +1,4 @@
-import ./fixtures { june_lake }
+import ./fixtures { Sketch, june_lake }
 import ./grouping { Grouping }
 import ./survey { Catch, Interview, Lake, PartySize, Trip, TripHours }
 
@@ -15,30 +15,36 @@ fn is_about(found: Estimate, value: F64, standard_error: F64) -> Bool {
 }
 
 test "a shift's mean count is expanded by its length and its chance" {
-  expect weekday_hours(june_lake(["01,AM,07:00,2", "01,AM,09:00,4"])) == :error_unknown(22.0 * 96.0)
+  expect weekday_hours(june_lake(["06-01,AM,07:00,2", "06-01,AM,09:00,4"]))
+    == :error_unknown(22.0 * 96.0)
 }
 
 test "a day whose shifts were all worked is their sum, and is still one day" {
-  expect weekday_hours(june_lake(["01,AM,07:00,2", "01,PM,15:00,9"])) == :error_unknown(22.0 * 88.0)
+  expect weekday_hours(june_lake(["06-01,AM,07:00,2", "06-01,PM,15:00,9"]))
+    == :error_unknown(22.0 * 88.0)
 }
 
 test "a count of nobody is a sample, and a weekend's count isn't a weekday's" {
-  expect is_about(weekday_hours(june_lake(["01,AM,07:00,3", "02,PM,15:00,0"])), 1056.0, 1056.0)
-  expect weekday_hours(june_lake(["06,AM,07:00,3"])) == :unestimated
+  expect is_about(
+    weekday_hours(june_lake(["06-01,AM,07:00,3", "06-02,PM,15:00,0"])),
+    1056.0,
+    1056.0,
+  )
+  expect weekday_hours(june_lake(["06-06,AM,07:00,3"])) == :unestimated
 }
 
 test "over the draw of the shift, the estimate averages to the truth" (morning: u8, evening: u8) {
   if_morning =
-    weekday_hours(june_lake(["01,AM,07:00,{morning}"])).value() else panic("it's sampled")
+    weekday_hours(june_lake(["06-01,AM,07:00,{morning}"])).value() else panic("it's sampled")
   if_evening =
-    weekday_hours(june_lake(["01,PM,15:00,{evening}"])).value() else panic("it's sampled")
+    weekday_hours(june_lake(["06-01,PM,15:00,{evening}"])).value() else panic("it's sampled")
   truth = 22.0 * 8.0 * (F64(morning) + F64(evening))
   expect (0.25 * if_morning + 0.75 * if_evening).is_near(truth, 1e-6)
 }
 
 // Hours fished and fish kept on an average weekday.
-fn daily_totals(shifts: [Str], counts: [Str], interviews: [Str], catches: [Str]) -> (F64, F64) {
-  lake = june_lake(counts, interviews, catches, shifts)
+fn daily_totals(pond: Sketch) -> (F64, F64) {
+  lake = pond.lake()
   hours = weekday_hours(lake).value() else panic("it's sampled")
   fish = weekday_catch(lake).value() else panic("there are interviews")
   (hours / 22.0, fish / 22.0)
@@ -56,24 +62,28 @@ test "a shift lasts to the minute, and may run past midnight" {
     ("24:00", "05:00", 5.0),
     ("00:00", "24:00", 24.0),
   )
-  (hours, fish) = daily_totals(
-    ["Only,{start},{end},1"],
-    ["01,Only,{start},3"],
-    ["01,Only,a,1,2,finished"],
-    ["01,a,Pike,1,0"],
-  )
+  (hours, fish) = daily_totals(Sketch {
+    shifts: [",,Only,{start},{end},1"],
+    counts: ["06-01,Only,{start},3"],
+    interviews: ["06-01,Only,a,1,2,finished"],
+    catches: ["06-01,a,Pike,1,0"],
+  })
+
   expect hours.is_near(3.0 * length, 1e-9)
   expect fish.is_near(1.5 * length, 1e-9)
 }
 
 // The files can't show that slip, and README.md warns of it.
 test "a night is one sampled day only if its counts have the date on which it started" {
-  night: [Str] = ["Night,22:00,04:00,1"]
-  expect weekday_hours(june_lake(["01,Night,23:00,4", "01,Night,01:00,2"], shifts: night))
-    == :error_unknown(22.0 * 18.0)
+  night = Sketch {
+    shifts: [",,Night,22:00,04:00,1"],
+    counts: ["06-01,Night,23:00,4", "06-01,Night,01:00,2"],
+  }
 
-  misdated = june_lake(["01,Night,23:00,4", "02,Night,01:00,2"], shifts: night)
-  expect is_about(weekday_hours(misdated), 22.0 * 18.0, 22.0 * 6.0)
+  expect weekday_hours(night.lake()) == :error_unknown(22.0 * 18.0)
+
+  misdated = Sketch { ..night, counts: ["06-01,Night,23:00,4", "06-02,Night,01:00,2"] }
+  expect is_about(weekday_hours(misdated.lake()), 22.0 * 18.0, 22.0 * 6.0)
 }
 
 // A day's shifts, with the anglers who fish all through each and the fish that each keeps an hour.
@@ -86,18 +96,14 @@ table Period | times: Str    | length: F64 | anglers: Int | rate: Int {
 
 // Estimates a day that has one shift for each probability, from those that were worked.
 fn day_from(worked: [Period], probabilities: [F64]) -> (F64, F64) {
-  shifts = Period.all[..probabilities.size].map(
-    period => "{period.name},{period.times},{probabilities[Int(period)]}"
-  )
-  counts = worked.map(period => "01,{period.name},{period.times[..5]},{period.anglers}")
-  interviews = worked.map(period => "01,{period.name},{period.name},1,1,finished")
-  catches = worked.map(period => "01,{period.name},Pike,{period.rate},0")
-  daily_totals(
-    shifts.map(row => row[..]),
-    counts.map(row => row[..]),
-    interviews.map(row => row[..]),
-    catches.map(row => row[..]),
-  )
+  daily_totals(Sketch {
+    shifts: Period.all[..probabilities.size].map(
+      period => ",,{period.name},{period.times},{probabilities[Int(period)]}"
+    ),
+    counts: worked.map(period => "06-01,{period.name},{period.times[..5]},{period.anglers}"),
+    interviews: worked.map(period => "06-01,{period.name},{period.name},1,1,finished"),
+    catches: worked.map(period => "06-01,{period.name},Pike,{period.rate},0"),
+  })
 }
 
 test "two shifts out of three stand for the whole day" {
@@ -152,19 +158,23 @@ test "over every draw of some of a day's shifts, the estimates average to the tr
 }
 
 // These days come to 96, 32 and 64 hours.
-const three_days: [Str] = ["01,AM,07:00,3", "02,PM,15:00,3", "03,AM,07:00,2"]
+const three_days: List<Text> = ["06-01,AM,07:00,3", "06-02,PM,15:00,3", "06-03,AM,07:00,2"]
 
 test "each day's hours are multiplied by its own rate" {
   lake = june_lake(
     three_days[..2],
-    ["01,AM,a,1,4,finished", "02,PM,a,2,2,unfinished"],
-    ["01,a,Pike,1,0", "02,a,Pike,6,0"],
+    ["06-01,AM,a,1,4,finished", "06-02,PM,a,2,2,unfinished"],
+    ["06-01,a,Pike,1,0", "06-02,a,Pike,6,0"],
   )
   expect is_about(weekday_catch(lake), 22.0 * (24.0 + 48.0) / 2.0, 22.0 * 12.0)
 }
 
 test "a shift with no interviews borrows the group's rate, and its error" {
-  lake = june_lake(three_days, ["01,AM,a,1,4,finished", "02,PM,a,1,4,finished"], ["01,a,Pike,4,0"])
+  lake = june_lake(
+    three_days,
+    ["06-01,AM,a,1,4,finished", "06-02,PM,a,1,4,finished"],
+    ["06-01,a,Pike,4,0"],
+  )
 
   // Without each day in turn, the daily means are 0, 80 and 48.
   squares = 80.0 * 80.0 + 48.0 * 48.0 - 128.0 * 128.0 / 3.0
@@ -176,20 +186,20 @@ test "a shift with no interviews borrows the group's rate, and its error" {
 }
 
 test "a rate that rests on one day has an unknown error" {
-  lake = june_lake(three_days, ["01,AM,a,1,4,finished"], ["01,a,Pike,2,0"])
+  lake = june_lake(three_days, ["06-01,AM,a,1,4,finished"], ["06-01,a,Pike,2,0"])
   expect weekday_catch(lake) == :error_unknown(22.0 * 32.0)
 }
 
 test "with no interviews, catch is unestimated unless nobody was fishing" {
   expect weekday_catch(june_lake(three_days)) == :unestimated
-  expect weekday_catch(june_lake(["01,AM,07:00,0"])) == :error_unknown(0.0)
+  expect weekday_catch(june_lake(["06-01,AM,07:00,0"])) == :error_unknown(0.0)
 }
 
 test "one fish in a few minutes doesn't set a whole shift's rate" {
   lake = june_lake(
     three_days[..2],
-    ["01,AM,a,1,0.05,unfinished", "02,PM,a,1,9.9,finished"],
-    ["01,a,Pike,1,0"],
+    ["06-01,AM,a,1,0.05,unfinished", "06-02,PM,a,1,9.9,finished"],
+    ["06-01,a,Pike,1,0"],
   )
 
   // The trip counts as 2 fish in 0.1 hours, and the other 0.9 are at the group's rate of 0.2.

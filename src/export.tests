@@ -5,7 +5,10 @@ import ./model { Answer, agrees }
 import ./report
 
 test "what isn't known is blank" {
-  lake = june_lake(["01,AM,07:00,3", "02,PM,15:00,3", "06,AM,07:00,1"], ["06,AM,a,1,2,finished"])
+  lake = june_lake(
+    ["06-01,AM,07:00,3", "06-02,PM,15:00,3", "06-06,AM,07:00,1"],
+    ["06-06,AM,a,1,2,finished"],
+  )
   expect to_csv([lake]).lines()[1..] == [
     "Mirror,season,,,hours,,complete,1664.00,,,704.00,30,30,one_day",
     "Mirror,season,,,kept,,partial,0.00,,,,30,8,one_day no_interviews",

@@ -2,9 +2,8 @@
 // method itself, which a model of the same formulas can't.
 import random
 import time { Date }
-import ./fixtures { june_lake, pond }
+import ./fixtures { Sketch }
 import ./grouping { Grouping }
-import ./intake
 import ./results
 import ./total { Total }
 
@@ -38,10 +37,10 @@ fn draw_month(edit rng: random.Rng) -> List<List<Outing>> {
 // Whom a clerk interviews: anglers who are seen at a count, those who leave in the shift, or both.
 type Asked = fishing | leaving | both
 
-data Rows { counts: List<Text> = [], interviews: List<Text> = [], catches: List<Text> = [] }
+const two_shifts: List<Text> = [",,AM,06:00,14:00,0.25", ",,PM,14:00,22:00,0.75"]
 
-// A clerk counts twice in one shift, and asks half of those met.
-fn Rows.visit(edit self, date: Str, outings: [Outing], asked: Asked, edit rng: random.Rng) {
+// A clerk counts twice in one of those shifts, and asks half of those met.
+fn Sketch.visit(edit self, date: Str, outings: [Outing], asked: Asked, edit rng: random.Rng) {
   (shift, shift_start) = if rng.below(4) == 0 { ("AM", 6 * 60) } else { ("PM", 14 * 60) }
   first_count = shift_start + rng.below(240)
   var met = List<(Outing, Int, Str)>()
@@ -71,16 +70,12 @@ fn survey_once(month: [List<Outing>], asked: Asked, edit rng: random.Rng) -> (To
   rng.shuffle(edit days)
   sampled = days.filter(day => is_weekend(day))[..3] + days.filter(day => not is_weekend(day))[..3]
 
-  var rows = Rows {}
+  var pond = Sketch { shifts: two_shifts }
   for day in sampled {
-    rows.visit((day + 1).zero_pad(2), month[day], asked, edit rng)
+    pond.visit("06-{(day + 1).zero_pad(2)}", month[day], asked, edit rng)
   }
 
-  lake = june_lake(
-    rows.counts.map(row => row[..]),
-    rows.interviews.map(row => row[..]),
-    rows.catches.map(row => row[..]),
-  )
+  lake = pond.lake()
   figures = results.figures(Grouping(lake))
   (figures[0].season, figures[1].season)
 }
@@ -207,25 +202,18 @@ fn draw_summer(summer: Summer, edit rng: random.Rng) -> List<List<FishingDay>> {
 }
 
 // Plans two days in each group, and loses a tenth of the visits.
-fn survey_summer(groups: [List<FishingDay>], edit rng: random.Rng) -> intake.Files {
-  var rows = Rows {}
+fn survey_summer(groups: [List<FishingDay>], edit rng: random.Rng) -> Sketch {
+  var pond = Sketch { first_day: "05-01", last_day: "09-30", shifts: two_shifts }
   for days in groups {
     var order = List.filled_by(days.size, position => position)
     rng.shuffle(edit order)
     for position in order[..2] {
       day = days[position]
-      if rng.below(10) > 0 { rows.visit("{day.date}"[5..], day.outings, :both, edit rng) }
+      if rng.below(10) > 0 { pond.visit("{day.date}"[5..], day.outings, :both, edit rng) }
     }
   }
 
-  pond(
-    "05-01",
-    "09-30",
-    rows.counts.map(row => row[..]),
-    rows.interviews.map(row => row[..]),
-    rows.catches.map(row => row[..]),
-    [",AM,06:00,14:00,0.25", ",PM,14:00,22:00,0.75"],
-  )
+  pond
 }
 
 // For each total that's complete and has a margin, whether that reaches the truth.
@@ -242,9 +230,9 @@ test "merging restores the margins that lost visits cost, and they nearly always
   groups = draw_summer(each(Summer.all), edit rng)
   var unmerged_fish = List<Total>(), hours = List<Total>(), fish = List<Total>()
   for _ in 0..400 {
-    lakes = intake.read_survey(survey_summer(groups, edit rng))
-    unmerged_fish.push(results.figures(Grouping(lakes[0]))[1].season)
-    merged = results.figures(Grouping(lakes[0], merges_thin: true))
+    lake = survey_summer(groups, edit rng).lake()
+    unmerged_fish.push(results.figures(Grouping(lake))[1].season)
+    merged = results.figures(Grouping(lake, merges_thin: true))
     hours.push(merged[0].season)
     fish.push(merged[1].season)
   }
@@ -282,8 +270,8 @@ fn share_reached(july_days: Int, edit rng: random.Rng) -> F64 {
       }
     }
 
-    lakes = intake.read_survey(pond("06-01", "07-31", counts.map(row => row[..])))
-    found = results.figures(Grouping(lakes[0], merges_thin: true))[0].season
+    lake = Sketch { last_day: "07-31", counts }.lake()
+    found = results.figures(Grouping(lake, merges_thin: true))[0].season
     :measured(_, margin) = found.error else panic("two days were sampled")
     if found.value is some(value) and value.is_near(truth, margin) { hits += 1 }
   }
@@ -303,10 +291,10 @@ test "a merged margin mostly reaches the truth, however unevenly its months were
 // morning and 0.5 after it, or 600 in all. Four are sampled. Returns the mean estimate over every
 // draw of their shifts, and of which visits get no interview, that gives one.
 fn mean_catch(morning_chance: F64, missed_chance: F64) -> F64 {
-  shifts = [",AM,06:00,12:00,{morning_chance}", ",PM,12:00,18:00,{1.0 - morning_chance}"]
+  shifts = [",,AM,06:00,12:00,{morning_chance}", ",,PM,12:00,18:00,{1.0 - morning_chance}"]
   var sum = 0.0, chances = 0.0
   for draw in 0..4.pow(4) {
-    var rows = Rows {}, chance = 1.0
+    var pond = Sketch { last_day: "06-05", shifts }, chance = 1.0
     for day in 0..4 {
       visit = draw / 4.pow(day) % 4
       (is_morning, is_missed) = (visit % 2 == 0, visit >= 2)
@@ -314,22 +302,14 @@ fn mean_catch(morning_chance: F64, missed_chance: F64) -> F64 {
       (shift, kept) = if is_morning { ("AM", 3) } else { ("PM", 1) }
       chance *= if is_morning { morning_chance } else { 1.0 - morning_chance }
       chance *= if is_missed { missed_chance } else { 1.0 - missed_chance }
-      rows.counts.push("{date},{shift},12:00,10")
+      pond.counts.push("{date},{shift},12:00,10")
       if is_missed { continue }
-      rows.interviews.push("{date},{shift},1,1,2,finished")
-      rows.catches.push("{date},1,Pike,{kept},0")
+      pond.interviews.push("{date},{shift},1,1,2,finished")
+      pond.catches.push("{date},1,Pike,{kept},0")
     }
 
-    files = pond(
-      "06-01",
-      "06-05",
-      rows.counts.map(row => row[..]),
-      rows.interviews.map(row => row[..]),
-      rows.catches.map(row => row[..]),
-      shifts.map(row => row[..]),
-    )
-    lakes = intake.read_survey(files)
-    fish = results.figures(Grouping(lakes[0]))[1].season.value else continue
+    lake = pond.lake()
+    fish = results.figures(Grouping(lake))[1].season.value else continue
     sum += chance * fish
     chances += chance
   }

@@ -1,28 +1,61 @@
 // Builds small surveys for tests.
-import ./intake
+import ./intake { Files }
 import ./survey { Lake }
 
-const eight_hour_shifts: [Str] = ["AM,06:00,14:00,0.25", "PM,14:00,22:00,0.75"]
-const ten_hour_shift: [Str] = [",Day,08:00,18:00,1"]
+pub const lakes_header = "lake,first_day,last_day\n"
+pub const shifts_header = "lake,month,day_type,shift,start,end,probability\n"
+pub const counts_header = "lake,date,shift,time,anglers\n"
+pub const interviews_header = "lake,date,shift,interview,anglers,hours,trip\n"
+pub const catches_header = "lake,date,interview,species,kept,released\n"
 
-// June 2026 has 22 weekdays and 8 weekend days.
-pub fn june_lake(
-  counts: [Str],
-  interviews: [Str] = [],
-  catches: [Str] = [],
-  shifts: [Str] = eight_hour_shifts,
-) -> Lake {
-  files = intake.Files {
-    lakes: "lake,first_day,last_day\nMirror,2026-06-01,2026-06-30\n",
+// One lake's survey in 2026. Each row is as it would be under its header, without the lake or the
+// year.
+pub data Sketch {
+  name: Text = "Pond",
+  first_day: Text = "06-01",
+  last_day: Text = "06-30",
+  shifts: List<Text> = [",,Day,08:00,18:00,1"],
+  counts: List<Text> = [],
+  interviews: List<Text> = [],
+  catches: List<Text> = [],
+}
+
+pub fn files_of(lakes: [Sketch]) -> Files {
+  var files = Files {
+    lakes: lakes_header,
     holidays: none,
-    shifts: "shift,start,end,probability\n" + shifts.join("\n"),
-    counts: in_june("lake,date,shift,time,anglers", counts),
-    interviews: in_june("lake,date,shift,interview,anglers,hours,trip", interviews),
-    catches: in_june("lake,date,interview,species,kept,released", catches),
+    shifts: shifts_header,
+    counts: counts_header,
+    interviews: interviews_header,
+    catches: catches_header,
   }
 
-  intake.read_survey(files)[0]
+  for lake in lakes {
+    files.lakes.add("{lake.name},2026-{lake.first_day},2026-{lake.last_day}\n")
+    for row in lake.shifts { files.shifts.add("{lake.name},{row}\n") }
+    for row in lake.counts { files.counts.add("{lake.name},2026-{row}\n") }
+    for row in lake.interviews { files.interviews.add("{lake.name},2026-{row}\n") }
+    for row in lake.catches { files.catches.add("{lake.name},2026-{row}\n") }
+  }
+
+  files
 }
+
+pub fn Sketch.files(self) -> Files { files_of([self]) }
+
+pub fn Sketch.lake(self) -> Lake { intake.read_survey(@files())[0] }
+
+// The sketch that most worked examples share. June 2026 has 22 weekdays and 8 weekend days.
+pub fn june_lake(
+  take counts: List<Text>,
+  take interviews: List<Text> = [],
+  take catches: List<Text> = [],
+) -> Lake {
+  shifts: List<Text> = [",,AM,06:00,14:00,0.25", ",,PM,14:00,22:00,0.75"]
+  Sketch { name: "Mirror", shifts, counts, interviews, catches }.lake()
+}
+
+const ten_hour_shift: [Str] = [",Day,08:00,18:00,1"]
 
 // Each count, interview and catch begins with its month and day, and each shift with its month.
 pub fn pond(
@@ -57,9 +90,4 @@ pub fn chain(lakes: [Str], counts: [Str], interviews: [Str], catches: [Str]) -> 
 
 fn at_pond(header: Str, rows: [Str]) -> Text {
   "{header}\n" + rows.map(row => "Pond,2026-{row}\n").join("")
-}
-
-// Each row begins with its day of the month.
-fn in_june(header: Str, rows: [Str]) -> Text {
-  "{header}\n" + rows.map(row => "Mirror,2026-06-{row}\n").join("")
 }

@@ -1,5 +1,4 @@
-import ./fixtures { pond }
-import ./intake
+import ./fixtures { Sketch }
 
 // Each word is a month's sampled weekdays, from May on. A day is `i` if anglers were counted and
 // interviewed, `a` if they were only counted, `u` if only interviewed, and `0` if neither. A month
@@ -15,8 +14,8 @@ fn merged_weekdays(months: Str) -> Text {
     }
   }
 
-  files = pond("05-01", "08-31", counts.map(row => row[..]), interviews.map(row => row[..]))
-  Grouping(intake.read_survey(files)[0], merges_thin: true).groups
+  pond = Sketch { first_day: "05-01", last_day: "08-31", counts, interviews }
+  Grouping(pond.lake(), merges_thin: true).groups
     .filter(group => group.day_type == :weekday)
     .map(group => group.months.map(month => "{month.month}").join("+"))
     .join(" ")

@@ -1,10 +1,12 @@
 import random
 import ./draws
 import ./export
+import ./fixtures { catches_header, counts_header, interviews_header, lakes_header, shifts_header }
 import ./grouping { Grouping }
 
+// These tests are about the files' own text, so they write out whole rows in place of a Sketch.
 const valid = Files {
-  lakes: "lake,first_day,last_day\nMirror,2026-06-01,2026-06-30\n",
+  lakes: lakes_header + "Mirror,2026-06-01,2026-06-30\n",
   holidays: none,
   shifts: "shift,start,end,probability\nAM,06:00,14:00,0.4\nPM,14:00,22:00,0.6\n",
   counts: counts_header,
@@ -43,11 +45,8 @@ test "a file needs its columns, and a survey needs a lake" {
   expect mistakes(Files { ..valid, holidays: "day\n" })
     == ["holidays.csv: there's no column named date"]
   expect mistakes(Files { ..valid, holidays: "" }) == ["holidays.csv: there's no column named date"]
-  expect mistakes(Files { ..valid, lakes: "lake,first_day,last_day\n" })
-    == ["lakes.csv: there are no lakes"]
+  expect mistakes(Files { ..valid, lakes: lakes_header }) == ["lakes.csv: there are no lakes"]
 }
-
-const shifts_header = "lake,month,day_type,shift,start,end,probability\n"
 
 test "a shift applies to the groups that its row matches" {
   lakes = valid.lakes + "Long,2026-06-01,2026-07-31\n"
@@ -60,6 +59,14 @@ test "a shift applies to the groups that its row matches" {
   names = read_survey(Files { ..valid, lakes, shifts: rows })
     .map(lake => lake.groups.map((_, group) => group.shifts.keys().join("+")).join(","))
   expect names == ["am+pm,am+late", "am+pm,am+late,,day"]
+}
+
+test "any of the optional columns of shifts.csv may be left out" {
+  optional = each("", "lake,") + each("", "month,") + each("", "day_type,")
+  blanks = ",".repeat(optional.count(","))
+  rows = optional + valid.shifts.lines().join("\n{blanks}")
+  expect export.to_csv(read_survey(Files { ..interviewed, shifts: rows }))
+    == export.to_csv(read_survey(interviewed))
 }
 
 test "every mistake in shifts.csv is named" {
@@ -160,7 +167,7 @@ test "holidays are refused just when there are some, and no day of a season is i
   second_season: (Offset, Offset)?,
   offsets: List<Offset>,
 ) {
-  var lakes = "lake,first_day,last_day\n", years = Set<Int>()
+  var lakes = "{lakes_header}", years = Set<Int>()
   for number, season in [some(first_season), second_season] {
     (a, b) = season else continue
     (first_day, last_day) = (date_at(min(a, b)), date_at(max(a, b)))
@@ -177,8 +184,6 @@ test "holidays are refused just when there are some, and no day of a season is i
     expect found == [wrong_years]
   }
 }
-
-const counts_header = "lake,date,shift,time,anglers\n"
 
 test "counts go to their own day's group, in any order" {
   counts = counts_header + """
@@ -239,9 +244,6 @@ test "a count at midnight can't be entered twice, as 24:00 and as 00:00" {
     .is_empty()
 }
 
-const interviews_header = "lake,date,shift,interview,anglers,hours,trip\n"
-const catches_header = "lake,date,interview,species,kept,released\n"
-
 const interviewed = Files {
   ..valid,
   counts: counts_header + """
@@ -270,7 +272,7 @@ test "a catch joins its own day's interview, and a species has one spelling" {
 test "names match whatever their case, in every file" {
   files = Files {
     ..valid,
-    lakes: "lake,first_day,last_day\nÉtang,2026-06-01,2026-06-30\n",
+    lakes: lakes_header + "Étang,2026-06-01,2026-06-30\n",
     shifts: shifts_header + "ÉTANG,,,Journée,06:00,22:00,1\n",
     counts: counts_header + "étang,2026-06-01,journée,07:00,2\n",
     interviews: interviews_header + "ÉTANG,2026-06-01,JOURNÉE,Ab,1,2,finished\n",

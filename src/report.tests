@@ -17,7 +17,7 @@ test "a lake with no samples is reported, with no numbers" {
 }
 
 test "a single day never shows zero error, even if nobody was fishing" {
-  lake = june_lake(["01,AM,07:00,0", "06,AM,07:00,0", "07,AM,07:00,0"])
+  lake = june_lake(["06-01,AM,07:00,0", "06-06,AM,07:00,0", "06-07,AM,07:00,0"])
   expect plain_lines(lake).filter(line => line.starts_with("Hours fished")) == [
     "Hours fished 0.0 unknown unknown all 30",
     "Hours fished 0.0 unknown unknown all 22",
@@ -27,12 +27,15 @@ test "a single day never shows zero error, even if nobody was fishing" {
 }
 
 test "the summary warns of an error of zero only if it shows one" {
-  weekend: [Str] = ["06,AM,07:00,1", "07,AM,07:00,1"]
-  expect text([june_lake(weekend, ["06,AM,a,1,2,finished", "07,AM,a,1,2,finished"])], false)
+  weekend: List<Text> = ["06-06,AM,07:00,1", "06-07,AM,07:00,1"]
+  expect text([june_lake(weekend, ["06-06,AM,a,1,2,finished", "06-07,AM,a,1,2,finished"])], false)
     .contains(zero_error_note)
 
   // The weekend's days agree, but a single weekday leaves the season's error unknown.
-  lake = june_lake(["01,AM,07:00,1", "06,AM,07:00,1", "07,AM,07:00,1"], ["01,AM,a,1,2,finished"])
+  lake = june_lake(
+    ["06-01,AM,07:00,1", "06-06,AM,07:00,1", "06-07,AM,07:00,1"],
+    ["06-01,AM,a,1,2,finished"],
+  )
   expect not text([lake], shows_groups: false).contains(zero_error_note)
   expect text([lake], shows_groups: true).contains(zero_error_note)
 }

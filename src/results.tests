@@ -1,7 +1,7 @@
 // Compares every figure of random surveys with the plain model's.
 import ./all_lakes
 import ./draws
-import ./fixtures { pond }
+import ./fixtures { Sketch }
 import ./intake
 import ./model { Answer, Measure, agrees }
 
@@ -120,29 +120,20 @@ test "the random surveys have every kind of season" {
 }
 
 // Friday's night runs to 08:00, and Saturday's day starts at 04:00.
-const friday_and_saturday = intake.Files {
-  lakes: "lake,first_day,last_day\nMirror,2026-06-05,2026-06-06\n",
-  holidays: none,
-  shifts: """
-    day_type,shift,start,end,probability
-    weekday,Day,08:00,20:00,0.5
-    weekday,Night,20:00,08:00,0.5
-    weekend,Day,04:00,16:00,0.5
-    weekend,Night,16:00,04:00,0.5
-    """,
-  counts: """
-    lake,date,shift,time,anglers
-    Mirror,2026-06-05,Day,12:00,10
-    Mirror,2026-06-05,Night,23:00,10
-    Mirror,2026-06-06,Day,12:00,10
-    Mirror,2026-06-06,Night,23:00,10
-    """,
-  interviews: "lake,date,shift,interview,anglers,hours,trip\n",
-  catches: "lake,date,interview,species,kept,released\n",
+const friday_and_saturday = Sketch {
+  first_day: "06-05",
+  last_day: "06-06",
+  shifts: [
+    ",weekday,Day,08:00,20:00,0.5", ",weekday,Night,20:00,08:00,0.5",
+    ",weekend,Day,04:00,16:00,0.5", ",weekend,Night,16:00,04:00,0.5",
+  ],
+  counts: [
+    "06-05,Day,12:00,10", "06-05,Night,23:00,10", "06-06,Day,12:00,10", "06-06,Night,23:00,10",
+  ],
 }
 
 test "a night that runs into another group's morning isn't counted twice" {
-  hours = figures(Grouping(intake.read_survey(friday_and_saturday)[0]))[0]
+  hours = figures(Grouping(friday_and_saturday.lake()))[0]
 
   // There are 44 hours from 08:00 on Friday to 04:00 on Sunday.
   expect hours.season.value == 440.0
@@ -250,18 +241,19 @@ test "an interview with no catch never raises a merged group's catch" (
   }
 }
 
-fn kept_after_merging(interviews: [Str]) -> F64? {
-  counts: [Str] = [
+fn kept_after_merging(interviews: [Text]) -> F64? {
+  counts: List<Text> = [
     "06-26,Day,10:00,1", "06-29,Day,10:00,1", "06-30,Day,10:00,9", "07-01,Day,10:00,1",
     "07-02,Day,10:00,1",
   ]
-  lakes = intake.read_survey(pond("06-26", "07-02", counts, interviews, ["06-26,1,Bass,6,0"]))
-  figures(Grouping(lakes[0], merges_thin: true))[1].season.value
+  catches: List<Text> = ["06-26,1,Bass,6,0"]
+  pond = Sketch { first_day: "06-26", last_day: "07-02", counts, interviews, catches }
+  figures(Grouping(pond.lake(), merges_thin: true))[1].season.value
 }
 
 // Rule 2 in NOTES.md allows this, and README.md warns of it.
 test "an interview with no catch can keep a month from borrowing a lower rate" {
-  interviews: [Str] = [
+  interviews: List<Text> = [
     "06-26,Day,1,1,2,finished", "07-01,Day,1,1,2,finished", "07-02,Day,1,1,2,finished",
     "06-29,Day,1,1,2,finished",
   ]
