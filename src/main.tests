@@ -1,6 +1,7 @@
 // These tests run the real main on a simulated machine.
 import server/scenarios { CommandResult, run_command, start_command, write_file }
-import ./fixtures
+import ./fixtures { Sketch, files_of }
+import ./intake { Files }
 
 // Runs a test's commands on a machine that has the sample survey in the folder `survey`.
 fn with_sample(scene: fn()) {
@@ -89,26 +90,8 @@ test "a holidays.csv that's named in capitals isn't passed over" with scenarios 
   })
 }
 
-// Five weekdays, of which two were sampled.
-const pond = intake.Files {
-  lakes: "lake,first_day,last_day\nPond,2026-06-01,2026-06-05\n",
-  holidays: none,
-  shifts: "day_type,shift,start,end,probability\n,Day,08:00,18:00,1\n",
-  counts: """
-    lake,date,shift,time,anglers
-    Pond,2026-06-01,Day,10:00,2
-    Pond,2026-06-03,Day,10:00,4
-    """,
-  interviews: """
-    lake,date,shift,interview,anglers,hours,trip
-    Pond,2026-06-01,Day,1,1,2,finished
-    Pond,2026-06-03,Day,1,2,3,finished
-    """,
-  catches: "lake,date,interview,species,kept,released\nPond,2026-06-01,1,Bass,6,0\n",
-}
-
 // Expects this of a run on the files, with these options.
-fn expect_run(files: intake.Files, options: Str, expected: CommandResult) {
+fn expect_run(files: Files, options: Str, expected: CommandResult) {
   scenarios.run(main, autostart: false, () => {
     write_file("survey/lakes.csv", files.lakes)
     if files.holidays is some(text) { write_file("survey/holidays.csv", text) }
@@ -122,42 +105,33 @@ fn expect_run(files: intake.Files, options: Str, expected: CommandResult) {
 
 test "minutes that were typed as hours are refused" with scenarios {
   (trip, options) = each(("120,unfinished", ""), ("24.0001,finished", "--format csv"))
-  interviews = pond.interviews.replace("2,finished", trip)
-  expect_run(intake.Files { ..pond, interviews }, options, CommandResult {
+  var mistyped = copy small_survey
+  mistyped.interviews[0] = "06-01,Day,1,1,{trip}"
+  expect_run(mistyped.files(), options, CommandResult {
     exit_code: 1,
     stderr: "creel: interviews.csv:2: hours: must be at most 24\n",
   })
 }
 
-fn expect_csv(files: intake.Files, rows: Str, options: Str = "--format csv") {
+fn expect_csv(files: Files, rows: Str, options: Str = "--format csv") {
   header = "lake,level,month,day_type,measure,species,status,estimate,"
     + "standard_error,margin_95,standard_error_at_least,days,days_covered,notes"
   expect_run(files, options, CommandResult { stdout: "{header}\n{rows}\n" })
 }
 
-fn expect_merged_csv(files: intake.Files, rows: Str) {
+fn expect_merged_csv(files: Files, rows: Str) {
   expect_csv(files, rows, "--format csv --merge-thin")
 }
 
 test "the CSV warns of a catch of zero where a clerk saw fish" with scenarios {
-  files = intake.Files {
-    ..pond,
-    counts: """
-      lake,date,shift,time,anglers
-      Pond,2026-06-01,Day,10:00,0
-      Pond,2026-06-03,Day,10:00,0
-      """,
-    interviews: """
-      lake,date,shift,interview,anglers,hours,trip
-      Pond,2026-06-01,Day,1,2,3,finished
-      """,
-    catches: """
-      lake,date,interview,species,kept,released
-      Pond,2026-06-01,1,Bass,4,1
-      """,
+  pond = Sketch {
+    last_day: "06-05",
+    counts: ["06-01,Day,10:00,0", "06-03,Day,10:00,0"],
+    interviews: ["06-01,Day,1,2,3,finished"],
+    catches: ["06-01,1,Bass,4,1"],
   }
 
-  expect_csv(files, """
+  expect_csv(pond.files(), """
     Pond,season,,,hours,,complete,0.00,0.00,0.00,,5,5,same_hours uncounted_anglers zero_error
     Pond,season,,,kept,,complete,0.00,0.00,0.00,,5,5,same_hours uncounted_anglers zero_error
     Pond,season,,,kept,Bass,complete,0.00,0.00,0.00,,5,5,same_hours uncounted_anglers zero_error
@@ -172,8 +146,14 @@ test "the CSV warns of a catch of zero where a clerk saw fish" with scenarios {
 }
 
 test "a trip of just 24 hours is used, and only the errors of zero have a warning" with scenarios {
-  interviews = pond.interviews.replace("2,finished", "24,finished")
-  expect_csv(intake.Files { ..pond, holidays: "date\n", interviews }, """
+  pond = Sketch {
+    last_day: "06-05",
+    counts: ["06-01,Day,10:00,2", "06-03,Day,10:00,4"],
+    interviews: ["06-01,Day,1,1,24,finished", "06-03,Day,1,2,3,finished"],
+    catches: ["06-01,1,Bass,6,0"],
+  }
+
+  expect_csv(Files { ..pond.files(), holidays: "date\n" }, """
     Pond,season,,,hours,,complete,150.00,50.00,635.30,,5,5,
     Pond,season,,,kept,,complete,12.50,12.50,158.82,,5,5,
     Pond,season,,,kept,Bass,complete,12.50,12.50,158.82,,5,5,
@@ -188,30 +168,18 @@ test "a trip of just 24 hours is used, and only the errors of zero have a warnin
 }
 
 test "a season's row has its groups' warnings for the same measure" with scenarios {
-  files = intake.Files {
-    ..pond,
-    lakes: "lake,first_day,last_day\nPond,2026-05-25,2026-06-07\n",
-    counts: """
-      lake,date,shift,time,anglers
-      Pond,2026-05-30,Day,10:00,3
-      Pond,2026-06-01,Day,10:00,2
-      Pond,2026-06-03,Day,10:00,4
-      Pond,2026-06-06,Day,10:00,1
-      Pond,2026-06-07,Day,10:00,5
-      """,
-    interviews: """
-      lake,date,shift,interview,anglers,hours,trip
-      Pond,2026-05-30,Day,1,1,2,finished
-      Pond,2026-06-01,Day,1,1,2,finished
-      """,
-    catches: """
-      lake,date,interview,species,kept,released
-      Pond,2026-05-30,1,Bass,2,0
-      Pond,2026-06-01,1,Bass,1,2
-      """,
+  pond = Sketch {
+    first_day: "05-25",
+    last_day: "06-07",
+    counts: [
+      "05-30,Day,10:00,3", "06-01,Day,10:00,2", "06-03,Day,10:00,4", "06-06,Day,10:00,1",
+      "06-07,Day,10:00,5",
+    ],
+    interviews: ["05-30,Day,1,1,2,finished", "06-01,Day,1,1,2,finished"],
+    catches: ["05-30,1,Bass,2,0", "06-01,1,Bass,1,2"],
   }
 
-  expect_csv(files, """
+  expect_csv(pond.files(), """
     Pond,season,,,hours,,partial,270.00,,,64.03,14,9,not_sampled one_day
     Pond,season,,,kept,,partial,135.00,,,,14,7,not_sampled one_day no_interviews one_interview_day borrowed_rate
     Pond,season,,,kept,Bass,partial,135.00,,,,14,7,not_sampled one_day no_interviews one_interview_day borrowed_rate
@@ -241,26 +209,16 @@ test "a season's row has its groups' warnings for the same measure" with scenari
 }
 
 test "a season's row doesn't take zero_error from its groups" with scenarios {
-  files = intake.Files {
-    lakes: "lake,first_day,last_day\nPond,2026-06-04,2026-06-07\n",
-    holidays: none,
-    shifts: """
-      day_type,shift,start,end,probability
-      weekday,Night,20:00,08:00,1
-      weekend,Day,04:00,20:00,1
-      """,
-    counts: """
-      lake,date,shift,time,anglers
-      Pond,2026-06-04,Night,22:00,1
-      Pond,2026-06-05,Night,22:00,3
-      Pond,2026-06-06,Day,10:00,0
-      Pond,2026-06-07,Day,10:00,0
-      """,
-    interviews: "lake,date,shift,interview,anglers,hours,trip\n",
-    catches: "lake,date,interview,species,kept,released\n",
+  pond = Sketch {
+    first_day: "06-04",
+    last_day: "06-07",
+    shifts: [",weekday,Night,20:00,08:00,1", ",weekend,Day,04:00,20:00,1"],
+    counts: [
+      "06-04,Night,22:00,1", "06-05,Night,22:00,3", "06-06,Day,10:00,0", "06-07,Day,10:00,0",
+    ],
   }
 
-  expect_csv(files, """
+  expect_csv(pond.files(), """
     Pond,season,,,hours,,complete,40.00,20.00,254.12,,4,4,same_hours night_shortened
     Pond,season,,,kept,,partial,0.00,0.00,0.00,,4,2,same_hours night_shortened no_interviews zero_error
     Pond,season,,,released,,partial,0.00,0.00,0.00,,4,2,same_hours night_shortened no_interviews zero_error
@@ -275,7 +233,7 @@ test "a season's row doesn't take zero_error from its groups" with scenarios {
 
 test "last year's holidays are refused" with scenarios {
   expect_run(
-    intake.Files { ..pond, holidays: "date\n2025-05-26\n2025-07-04\n" },
+    Files { ..small_survey.files(), holidays: "date\n2025-05-26\n2025-07-04\n" },
     "",
     CommandResult {
       exit_code: 1,
@@ -285,12 +243,15 @@ test "last year's holidays are refused" with scenarios {
 }
 
 test "one holiday in a year that a season touches is enough, even outside it" with scenarios {
-  files = intake.Files {
-    ..pond,
-    lakes: pond.lakes + "Ice Lake,2027-12-31,2028-01-01\n",
-    holidays: "date\n2025-05-26\n2028-07-04\n",
+  pond = Sketch {
+    last_day: "06-05",
+    counts: ["06-01,Day,10:00,2", "06-03,Day,10:00,4"],
+    interviews: ["06-01,Day,1,1,2,finished", "06-03,Day,1,2,3,finished"],
+    catches: ["06-01,1,Bass,6,0"],
   }
 
+  var files = Files { ..pond.files(), holidays: "date\n2025-05-26\n2028-07-04\n" }
+  files.lakes += "Ice Lake,2027-12-31,2028-01-01\n"
   report = """
     Pond: 2026-06-01 to 2026-06-05, 5 days
     Holidays counted as weekend days: none
@@ -327,14 +288,15 @@ test "one holiday in a year that a season touches is enough, even outside it" wi
 }
 
 test "two lone days are merged, but only with --merge-thin" with scenarios {
-  files = fixtures.pond(
-    "06-29",
-    "07-03",
-    ["06-29,Day,10:00,2", "07-02,Day,10:00,4"],
-    ["06-29,Day,1,1,2,finished", "07-02,Day,1,1,4,finished"],
-    ["06-29,1,Bass,2,0", "07-02,1,Bass,3,4"],
-  )
-  expect_merged_csv(files, """
+  pond = Sketch {
+    first_day: "06-29",
+    last_day: "07-03",
+    counts: ["06-29,Day,10:00,2", "07-02,Day,10:00,4"],
+    interviews: ["06-29,Day,1,1,2,finished", "07-02,Day,1,1,4,finished"],
+    catches: ["06-29,1,Bass,2,0", "07-02,1,Bass,3,4"],
+  }
+
+  expect_merged_csv(pond.files(), """
     Pond,season,,,hours,,complete,160.00,50.00,635.30,,5,5,merged
     Pond,season,,,kept,,complete,130.00,25.00,317.65,,5,5,merged
     Pond,season,,,kept,Bass,complete,130.00,25.00,317.65,,5,5,merged
@@ -346,7 +308,7 @@ test "two lone days are merged, but only with --merge-thin" with scenarios {
     Pond,group,2026-06+2026-07,weekday,released,,complete,120.00,100.00,1270.60,,5,5,merged
     Pond,group,2026-06+2026-07,weekday,released,Bass,complete,120.00,100.00,1270.60,,5,5,merged
     """)
-  expect_csv(files, """
+  expect_csv(pond.files(), """
     Pond,season,,,hours,,complete,160.00,,,,5,5,one_day
     Pond,season,,,kept,,complete,130.00,,,,5,5,one_day
     Pond,season,,,kept,Bass,complete,130.00,,,,5,5,one_day
@@ -366,21 +328,22 @@ test "two lone days are merged, but only with --merge-thin" with scenarios {
 }
 
 test "a busy opening weekend stands only for its own month" with scenarios {
-  files = fixtures.pond(
-    "04-25",
-    "05-31",
-    [
+  pond = Sketch {
+    first_day: "04-25",
+    last_day: "05-31",
+    shifts: ["4,,AM,06:00,12:00,0.6", "4,,PM,12:00,18:00,0.4", "5,,Day,08:00,18:00,1"],
+    counts: [
       "04-25,AM,09:00,30", "04-26,PM,14:00,20", "05-09,Day,10:00,4", "04-28,AM,09:00,3",
       "05-05,Day,10:00,1", "05-20,Day,10:00,2",
     ],
-    [
+    interviews: [
       "04-25,AM,1,2,2,finished", "04-26,PM,1,1,2,finished", "05-09,Day,1,1,2,unfinished",
       "04-28,AM,1,1,2,finished", "05-05,Day,1,1,3,finished", "05-20,Day,1,1,1,finished",
     ],
-    ["04-25,1,Trout,4,0", "04-26,1,Trout,1,0", "04-28,1,Trout,1,0", "05-20,1,Trout,1,0"],
-    ["4,AM,06:00,12:00,0.6", "4,PM,12:00,18:00,0.4", "5,Day,08:00,18:00,1"],
-  )
-  expect_merged_csv(files, """
+    catches: ["04-25,1,Trout,4,0", "04-26,1,Trout,1,0", "04-28,1,Trout,1,0", "05-20,1,Trout,1,0"],
+  }
+
+  expect_merged_csv(pond.files(), """
     Pond,season,,,hours,,complete,1435.00,1895.05,8154.40,,37,37,merged
     Pond,season,,,kept,,complete,720.00,1652.52,7110.81,,37,37,merged
     Pond,season,,,kept,Trout,complete,720.00,1652.52,7110.81,,37,37,merged
@@ -400,20 +363,21 @@ test "a busy opening weekend stands only for its own month" with scenarios {
 }
 
 test "a month with no interviews is merged with the next, and borrows its rate" with scenarios {
-  files = fixtures.pond(
-    "05-28",
-    "07-03",
-    [
+  pond = Sketch {
+    first_day: "05-28",
+    last_day: "07-03",
+    counts: [
       "05-28,Day,10:00,1", "05-29,Day,10:00,3", "06-02,Day,10:00,2", "06-17,Day,10:00,4",
       "07-01,Day,10:00,5", "07-03,Day,10:00,3",
     ],
-    [
+    interviews: [
       "05-28,Day,1,1,2,finished", "05-29,Day,1,1,2,finished", "07-01,Day,1,1,2,finished",
       "07-03,Day,1,2,3,finished",
     ],
-    ["05-28,1,Bass,2,0", "07-01,1,Bass,1,0", "07-03,1,Bass,1,0"],
-  )
-  expect_merged_csv(files, """
+    catches: ["05-28,1,Bass,2,0", "07-01,1,Bass,1,0", "07-03,1,Bass,1,0"],
+  }
+
+  expect_merged_csv(pond.files(), """
     Pond,season,,,hours,,partial,820.00,244.38,1051.55,,37,27,merged not_sampled
     Pond,season,,,kept,,partial,220.00,175.87,756.78,,37,27,merged not_sampled borrowed_rate
     Pond,season,,,kept,Bass,partial,220.00,175.87,756.78,,37,27,merged not_sampled borrowed_rate
@@ -443,11 +407,16 @@ test "a month with no interviews is merged with the next, and borrows its rate" 
 }
 
 test "a season with no interviews isn't merged for the lack of them" with scenarios {
-  files = fixtures.pond("06-27", "07-03", [
-    "06-27,Day,10:00,6", "06-29,Day,10:00,2", "06-30,Day,10:00,4", "07-01,Day,10:00,1",
-    "07-03,Day,10:00,5",
-  ])
-  expect_merged_csv(files, """
+  pond = Sketch {
+    first_day: "06-27",
+    last_day: "07-03",
+    counts: [
+      "06-27,Day,10:00,6", "06-29,Day,10:00,2", "06-30,Day,10:00,4", "07-01,Day,10:00,1",
+      "07-03,Day,10:00,5",
+    ],
+  }
+
+  expect_merged_csv(pond.files(), """
     Pond,season,,,hours,,complete,270.00,,,63.25,7,7,one_day
     Pond,season,,,kept,,unestimated,,,,,7,0,one_day no_interviews
     Pond,season,,,released,,unestimated,,,,,7,0,one_day no_interviews
@@ -464,14 +433,15 @@ test "a season with no interviews isn't merged for the lack of them" with scenar
 }
 
 test "a merged group that's still thin is merged again" with scenarios {
-  files = fixtures.pond(
-    "05-29",
-    "07-01",
-    ["05-29,Day,10:00,3", "06-10,Day,10:00,2", "07-01,Day,10:00,5"],
-    ["05-29,Day,1,1,2,finished", "07-01,Day,1,1,2,finished"],
-    ["05-29,1,Bass,1,0", "07-01,1,Bass,2,0"],
-  )
-  expect_merged_csv(files, """
+  pond = Sketch {
+    first_day: "05-29",
+    last_day: "07-01",
+    counts: ["05-29,Day,10:00,3", "06-10,Day,10:00,2", "07-01,Day,10:00,5"],
+    interviews: ["05-29,Day,1,1,2,finished", "07-01,Day,1,1,2,finished"],
+    catches: ["05-29,1,Bass,1,0", "07-01,1,Bass,2,0"],
+  }
+
+  expect_merged_csv(pond.files(), """
     Pond,season,,,hours,,partial,520.00,306.32,1318.11,,34,24,merged not_sampled
     Pond,season,,,kept,,partial,395.00,308.76,1328.59,,34,24,merged not_sampled borrowed_rate
     Pond,season,,,kept,Bass,partial,395.00,308.76,1328.59,,34,24,merged not_sampled borrowed_rate
@@ -497,16 +467,17 @@ test "a merged group that's still thin is merged again" with scenarios {
 
 test "a merge passes over an unsampled month, and stands where its first month stood"
     with scenarios {
-  files = fixtures.pond(
-    "05-28",
-    "07-03",
-    ["05-28,Day,10:00,2", "07-02,Day,10:00,4", "05-30,Day,10:00,6", "06-06,Day,10:00,3"],
-    [
+  pond = Sketch {
+    first_day: "05-28",
+    last_day: "07-03",
+    counts: ["05-28,Day,10:00,2", "07-02,Day,10:00,4", "05-30,Day,10:00,6", "06-06,Day,10:00,3"],
+    interviews: [
       "05-28,Day,1,1,2,finished", "07-02,Day,1,1,4,finished", "07-02,Day,2,1,4,finished",
       "05-30,Day,1,1,2,finished", "06-06,Day,1,1,1,finished",
     ],
-    ["05-28,1,Bass,2,0", "07-02,1,Bass,1,4", "05-30,1,Bass,1,2", "06-06,1,Bass,2,0"],
-  )
+    catches: ["05-28,1,Bass,2,0", "07-02,1,Bass,1,4", "05-30,1,Bass,1,2", "06-06,1,Bass,2,0"],
+  }
+
   report = """
     Pond: 2026-05-28 to 2026-07-03, 37 days
     Holidays counted as weekend days: none
@@ -549,20 +520,21 @@ test "a merge passes over an unsampled month, and stands where its first month s
     * 2026-06 weekdays: unestimated, since no day was sampled. The totals leave it out.
 
     """
-  expect_run(files, "--merge-thin --format groups", CommandResult { stdout: report })
+  expect_run(pond.files(), "--merge-thin --format groups", CommandResult { stdout: report })
 }
 
 test "--merge-thin changes nothing if no month is thin" with scenarios {
-  files = fixtures.pond(
-    "06-29",
-    "07-03",
-    ["06-29,Day,10:00,2", "06-30,Day,10:00,3", "07-01,Day,10:00,1", "07-02,Day,10:00,4"],
-    [
+  pond = Sketch {
+    first_day: "06-29",
+    last_day: "07-03",
+    counts: ["06-29,Day,10:00,2", "06-30,Day,10:00,3", "07-01,Day,10:00,1", "07-02,Day,10:00,4"],
+    interviews: [
       "06-29,Day,1,1,2,finished", "06-30,Day,1,1,2,finished", "07-01,Day,1,1,2,finished",
       "07-02,Day,1,1,4,finished",
     ],
-    ["06-29,1,Bass,2,0", "07-02,1,Bass,2,4"],
-  )
+    catches: ["06-29,1,Bass,2,0", "07-02,1,Bass,2,4"],
+  }
+
   report = """
     Pond: 2026-06-29 to 2026-07-03, 5 days
     Holidays counted as weekend days: none
@@ -579,25 +551,27 @@ test "--merge-thin changes nothing if no month is thin" with scenarios {
     2026-07 weekdays     3        2       2           2         1              6.0
 
     """
-  expect_run(files, "--merge-thin", CommandResult { stdout: report })
+  expect_run(pond.files(), "--merge-thin", CommandResult { stdout: report })
 }
 
-fn upper_and_lower() -> intake.Files {
-  fixtures.chain(
-    ["Upper,2026-06-01,2026-06-05", "Lower,2026-06-01,2026-06-05"],
-    [
-      "Upper,2026-06-01,Day,10:00,2", "Upper,2026-06-03,Day,10:00,8",
-      "Lower,2026-06-02,Day,10:00,1", "Lower,2026-06-04,Day,10:00,9",
-    ],
-    [
-      "Upper,2026-06-01,Day,1,1,2,finished", "Upper,2026-06-03,Day,1,1,2,finished",
-      "Lower,2026-06-02,Day,1,1,1,finished", "Lower,2026-06-04,Day,1,1,3,finished",
-    ],
-    [
-      "Upper,2026-06-01,1,Bass,2,1", "Upper,2026-06-03,1,Bass,1,2",
-      "Lower,2026-06-02,1,Bass,1,0", "Lower,2026-06-04,1,Bass,2,1",
-    ],
-  )
+fn upper_and_lower() -> Files {
+  upper = Sketch {
+    name: "Upper",
+    last_day: "06-05",
+    counts: ["06-01,Day,10:00,2", "06-03,Day,10:00,8"],
+    interviews: ["06-01,Day,1,1,2,finished", "06-03,Day,1,1,2,finished"],
+    catches: ["06-01,1,Bass,2,1", "06-03,1,Bass,1,2"],
+  }
+
+  lower = Sketch {
+    name: "Lower",
+    last_day: "06-05",
+    counts: ["06-02,Day,10:00,1", "06-04,Day,10:00,9"],
+    interviews: ["06-02,Day,1,1,1,finished", "06-04,Day,1,1,3,finished"],
+    catches: ["06-02,1,Bass,1,0", "06-04,1,Bass,2,1"],
+  }
+
+  files_of([upper, lower])
 }
 
 test "two lakes are added up, but only with --all-lakes" with scenarios {
@@ -636,7 +610,7 @@ test "two lakes are added up, but only with --all-lakes" with scenarios {
 
 test "a survey with a mistake gets no total for all lakes" with scenarios {
   var files = upper_and_lower()
-  files.counts += "\nLower,2026-06-08,Day,10:00,3\n"
+  files.counts += "Lower,2026-06-08,Day,10:00,3\n"
   expect_run(files, "--all-lakes", CommandResult {
     exit_code: 1,
     stderr: "creel: counts.csv:6: 2026-06-08 is outside the season at Lower\n",
@@ -644,24 +618,29 @@ test "a survey with a mistake gets no total for all lakes" with scenarios {
 }
 
 test "all lakes have every species that any of them lists, however it's spelled" with scenarios {
-  files = fixtures.chain(
-    ["Upper,2026-06-01,2026-06-05", "Lower,2026-06-09,2026-06-12"],
-    [
-      "Upper,2026-06-01,Day,10:00,20", "Upper,2026-06-03,Day,10:00,40",
-      "Upper,2026-06-04,Day,10:00,30", "Lower,2026-06-09,Day,10:00,10",
-      "Lower,2026-06-10,Day,10:00,30", "Lower,2026-06-12,Day,10:00,20",
+  upper = Sketch {
+    name: "Upper",
+    last_day: "06-05",
+    counts: ["06-01,Day,10:00,20", "06-03,Day,10:00,40", "06-04,Day,10:00,30"],
+    interviews: [
+      "06-01,Day,1,1,2,finished", "06-03,Day,1,1,2,finished", "06-04,Day,1,1,2,finished",
     ],
-    [
-      "Upper,2026-06-01,Day,1,1,2,finished", "Upper,2026-06-03,Day,1,1,2,finished",
-      "Upper,2026-06-04,Day,1,1,2,finished", "Lower,2026-06-09,Day,1,1,1,finished",
-      "Lower,2026-06-10,Day,1,1,2,finished", "Lower,2026-06-12,Day,1,1,4,finished",
+    catches: ["06-01,1,Walleye,2,1", "06-03,1,Walleye,3,2"],
+  }
+
+  lower = Sketch {
+    name: "Lower",
+    first_day: "06-09",
+    last_day: "06-12",
+    counts: ["06-09,Day,10:00,10", "06-10,Day,10:00,30", "06-12,Day,10:00,20"],
+    interviews: [
+      "06-09,Day,1,1,1,finished", "06-10,Day,1,1,2,finished", "06-12,Day,1,1,4,finished",
     ],
-    [
-      "Upper,2026-06-01,1,Walleye,2,1", "Upper,2026-06-03,1,Walleye,3,2",
-      "Lower,2026-06-09,1,WALLEYE,1,0", "Lower,2026-06-09,1,bluegill,4,1",
-      "Lower,2026-06-10,1,bluegill,2,3", "Lower,2026-06-12,1,Walleye,1,2",
+    catches: [
+      "06-09,1,WALLEYE,1,0", "06-09,1,bluegill,4,1", "06-10,1,bluegill,2,3", "06-12,1,Walleye,1,2",
     ],
-  )
+  }
+
   report = """
     Upper: 2026-06-01 to 2026-06-05, 5 days
     Holidays counted as weekend days: none
@@ -701,16 +680,17 @@ test "all lakes have every species that any of them lists, however it's spelled"
     Released: Walleye         966.7       615.5    ±2,648.7         all 9
 
     """
-  expect_run(files, "--all-lakes", CommandResult { stdout: report })
+  expect_run(files_of([upper, lower]), "--all-lakes", CommandResult { stdout: report })
 }
 
 test "a single lake gets a total too, with its own note on an error of zero" with scenarios {
-  files = fixtures.chain(
-    ["Pond,2026-06-01,2026-06-05"],
-    ["Pond,2026-06-01,Day,10:00,2", "Pond,2026-06-03,Day,10:00,4"],
-    ["Pond,2026-06-01,Day,1,1,2,finished", "Pond,2026-06-03,Day,1,1,2,finished"],
-    ["Pond,2026-06-01,1,Bass,2,0", "Pond,2026-06-03,1,Bass,3,0"],
-  )
+  pond = Sketch {
+    last_day: "06-05",
+    counts: ["06-01,Day,10:00,2", "06-03,Day,10:00,4"],
+    interviews: ["06-01,Day,1,1,2,finished", "06-03,Day,1,1,2,finished"],
+    catches: ["06-01,1,Bass,2,0", "06-03,1,Bass,3,0"],
+  }
+
   report = """
     Pond: 2026-06-01 to 2026-06-05, 5 days
     Holidays counted as weekend days: none
@@ -744,36 +724,46 @@ test "a single lake gets a total too, with its own note on an error of zero" wit
     * An error of 0.0 only means that the sampled days agreed, as when no such fish was seen.
 
     """
-  expect_run(files, "--all-lakes --format groups", CommandResult { stdout: report })
+  expect_run(pond.files(), "--all-lakes --format groups", CommandResult { stdout: report })
 }
 
 test "the margin for all lakes has degrees of freedom from all of their groups" with scenarios {
-  files = fixtures.chain(
-    ["North,2026-06-01,2026-06-14", "Middle,2026-06-01,2026-06-05", "South,2026-06-06,2026-06-07"],
-    [
-      "North,2026-06-01,Day,10:00,3", "North,2026-06-09,Day,10:00,5",
-      "North,2026-06-11,Day,10:00,7", "North,2026-06-06,Day,10:00,10",
-      "North,2026-06-14,Day,10:00,15", "Middle,2026-06-01,Day,10:00,2",
-      "Middle,2026-06-02,Day,10:00,4", "Middle,2026-06-03,Day,10:00,9",
-      "Middle,2026-06-05,Day,10:00,12", "South,2026-06-06,Day,10:00,6",
-      "South,2026-06-07,Day,10:00,14",
+  north = Sketch {
+    name: "North",
+    last_day: "06-14",
+    counts: [
+      "06-01,Day,10:00,3", "06-09,Day,10:00,5", "06-11,Day,10:00,7", "06-06,Day,10:00,10",
+      "06-14,Day,10:00,15",
     ],
-    [
-      "North,2026-06-01,Day,1,1,2,finished", "North,2026-06-09,Day,1,1,4,finished",
-      "North,2026-06-11,Day,1,1,2,finished", "North,2026-06-06,Day,1,1,2,finished",
-      "North,2026-06-14,Day,1,1,3,finished", "Middle,2026-06-01,Day,1,1,1,finished",
-      "Middle,2026-06-02,Day,1,1,2,finished", "Middle,2026-06-03,Day,1,1,3,finished",
-      "Middle,2026-06-05,Day,1,1,2,finished", "South,2026-06-06,Day,1,1,2,finished",
-      "South,2026-06-07,Day,1,1,3,finished",
+    interviews: [
+      "06-01,Day,1,1,2,finished", "06-09,Day,1,1,4,finished", "06-11,Day,1,1,2,finished",
+      "06-06,Day,1,1,2,finished", "06-14,Day,1,1,3,finished",
     ],
-    [
-      "North,2026-06-01,1,Pike,1,1", "North,2026-06-09,1,Pike,1,3",
-      "North,2026-06-11,1,Pike,2,0", "North,2026-06-06,1,Pike,1,2",
-      "North,2026-06-14,1,Pike,3,1", "Middle,2026-06-01,1,Pike,1,1",
-      "Middle,2026-06-02,1,Pike,0,1", "Middle,2026-06-03,1,Pike,2,1",
-      "Middle,2026-06-05,1,Pike,1,2",
+    catches: [
+      "06-01,1,Pike,1,1", "06-09,1,Pike,1,3", "06-11,1,Pike,2,0", "06-06,1,Pike,1,2",
+      "06-14,1,Pike,3,1",
     ],
-  )
+  }
+
+  middle = Sketch {
+    name: "Middle",
+    last_day: "06-05",
+    counts: ["06-01,Day,10:00,2", "06-02,Day,10:00,4", "06-03,Day,10:00,9", "06-05,Day,10:00,12"],
+    interviews: [
+      "06-01,Day,1,1,1,finished", "06-02,Day,1,1,2,finished", "06-03,Day,1,1,3,finished",
+      "06-05,Day,1,1,2,finished",
+    ],
+    catches: ["06-01,1,Pike,1,1", "06-02,1,Pike,0,1", "06-03,1,Pike,2,1", "06-05,1,Pike,1,2"],
+  }
+
+  south = Sketch {
+    name: "South",
+    first_day: "06-06",
+    last_day: "06-07",
+    counts: ["06-06,Day,10:00,6", "06-07,Day,10:00,14"],
+    interviews: ["06-06,Day,1,1,2,finished", "06-07,Day,1,1,3,finished"],
+  }
+
   report = """
     North: 2026-06-01 to 2026-06-14, 14 days
     Holidays counted as weekend days: none
@@ -823,26 +813,26 @@ test "the margin for all lakes has degrees of freedom from all of their groups" 
     Released: Pike            712.5       191.3      ±492.0        all 21
 
     """
-  expect_run(files, "--all-lakes", CommandResult { stdout: report })
+  expect_run(files_of([north, middle, south]), "--all-lakes", CommandResult { stdout: report })
 }
 
 test "the rows for all lakes add up merged groups, and have every lake's warnings" with scenarios {
-  files = fixtures.chain(
-    ["Pond,2026-06-29,2026-07-03", "Creek,2026-06-01,2026-06-05"],
-    [
-      "Pond,2026-06-29,Day,10:00,2", "Pond,2026-07-02,Day,10:00,4",
-      "Creek,2026-06-01,Day,10:00,1", "Creek,2026-06-02,Day,10:00,3",
-      "Creek,2026-06-04,Day,10:00,5",
-    ],
-    [
-      "Pond,2026-06-29,Day,1,1,2,finished", "Pond,2026-07-02,Day,1,1,4,finished",
-      "Creek,2026-06-01,Day,1,1,2,finished", "Creek,2026-06-02,Day,1,1,2,finished",
-    ],
-    [
-      "Pond,2026-06-29,1,Bass,2,0", "Pond,2026-07-02,1,Bass,3,4",
-      "Creek,2026-06-01,1,Trout,2,0", "Creek,2026-06-02,1,Trout,1,0",
-    ],
-  )
+  pond = Sketch {
+    first_day: "06-29",
+    last_day: "07-03",
+    counts: ["06-29,Day,10:00,2", "07-02,Day,10:00,4"],
+    interviews: ["06-29,Day,1,1,2,finished", "07-02,Day,1,1,4,finished"],
+    catches: ["06-29,1,Bass,2,0", "07-02,1,Bass,3,4"],
+  }
+
+  creek = Sketch {
+    name: "Creek",
+    last_day: "06-05",
+    counts: ["06-01,Day,10:00,1", "06-02,Day,10:00,3", "06-04,Day,10:00,5"],
+    interviews: ["06-01,Day,1,1,2,finished", "06-02,Day,1,1,2,finished"],
+    catches: ["06-01,1,Trout,2,0", "06-02,1,Trout,1,0"],
+  }
+
   rows = """
     Pond,season,,,hours,,complete,160.00,50.00,635.30,,5,5,merged
     Pond,season,,,kept,,complete,130.00,25.00,317.65,,5,5,merged
@@ -872,7 +862,7 @@ test "the rows for all lakes add up merged groups, and have every lake's warning
     ,all_lakes,,,released,Bass,complete,120.00,100.00,1270.60,,10,10,merged borrowed_rate
     ,all_lakes,,,released,Trout,complete,0.00,0.00,0.00,,10,10,merged borrowed_rate zero_error
     """
-  expect_csv(files, rows, "--format csv --merge-thin --all-lakes")
+  expect_csv(files_of([pond, creek]), rows, "--format csv --merge-thin --all-lakes")
 }
 
 test "--all-lakes only adds to a report, and follows its format and merging" with scenarios {
@@ -888,37 +878,28 @@ test "--all-lakes only adds to a report, and follows its format and merging" wit
 }
 
 // Five weekdays with one shift of ten hours, which give 150 hours and 25 bass.
-const small_survey = intake.Files {
-  lakes: "lake,first_day,last_day\nL,2026-06-01,2026-06-05\n",
-  holidays: none,
-  shifts: "shift,start,end,probability\nD,08:00,18:00,1\n",
-  counts: """
-    lake,date,shift,time,anglers
-    L,2026-06-01,D,09:00,2
-    L,2026-06-02,D,09:00,4
-    """,
-  interviews: """
-    lake,date,shift,interview,anglers,hours,trip
-    L,2026-06-01,D,1,1,2,finished
-    L,2026-06-02,D,1,1,2,finished
-    """,
-  catches: "lake,date,interview,species,kept,released\nL,2026-06-01,1,Bass,1,0\n",
+const small_survey = Sketch {
+  name: "L",
+  last_day: "06-05",
+  counts: ["06-01,Day,09:00,2", "06-02,Day,09:00,4"],
+  interviews: ["06-01,Day,1,1,2,finished", "06-02,Day,1,1,2,finished"],
+  catches: ["06-01,1,Bass,1,0"],
 }
 
-fn expect_refusal(files: intake.Files, message: Str) {
+fn expect_refusal(files: Files, message: Str) {
   expect_run(files, "--format csv", CommandResult { exit_code: 1, stderr: "creel: {message}\n" })
 }
 
 test "ditto marks beside a note of two lines don't swallow a count" with scenarios {
   counts = """
     lake,date,shift,time,anglers,notes,clerk
-    L,2026-06-01,D,09:00,2,,Ann
-    L,2026-06-02,D,09:00,4,"windy
+    L,2026-06-01,Day,09:00,2,,Ann
+    L,2026-06-02,Day,09:00,4,"windy
     then calm","
-    L,2026-06-03,D,09:00,30,,"
+    L,2026-06-03,Day,09:00,30,,"
     """
   expect_refusal(
-    intake.Files { ..small_survey, counts },
+    Files { ..small_survey.files(), counts },
     "counts.csv:3: a quote takes in the rows below it, up to the next quote",
   )
 }
@@ -931,7 +912,7 @@ test "ditto marks beside a note of two lines don't swallow a catch" with scenari
     L,2026-06-02,1,Bass,3,0,,"
     """
   expect_refusal(
-    intake.Files { ..small_survey, catches },
+    Files { ..small_survey.files(), catches },
     "catches.csv:2: a quote takes in the rows below it, up to the next quote",
   )
 }
@@ -943,7 +924,7 @@ test "a quote in the header doesn't swallow the only catch, though it adds a col
     L,2026-06-01,1,Bass,1,0,",Ann
     """
   expect_refusal(
-    intake.Files { ..small_survey, catches },
+    Files { ..small_survey.files(), catches },
     "catches.csv:1: a quote takes in the rows below it, up to the next quote",
   )
 }
@@ -951,12 +932,12 @@ test "a quote in the header doesn't swallow the only catch, though it adds a col
 test "a note may have any commas on one line, and too few for a row on two" with scenarios {
   counts = """
     lake,date,shift,time,anglers,notes,clerk
-    L,2026-06-01,D,09:00,2,,Ann
-    L,2026-06-02,D,09:00,4,"windy, cold, wet
+    L,2026-06-01,Day,09:00,2,,Ann
+    L,2026-06-02,Day,09:00,4,"windy, cold, wet
     then calm, dry, warm, clear",Ann
-    L,2026-06-03,D,09:00,30,"a, b, c, d, e, f, g",Ann
+    L,2026-06-03,Day,09:00,30,"a, b, c, d, e, f, g",Ann
     """
-  expect_csv(intake.Files { ..small_survey, counts }, """
+  expect_csv(Files { ..small_survey.files(), counts }, """
     L,season,,,hours,,complete,600.00,450.92,1940.33,,5,5,
     L,season,,,kept,,complete,141.67,258.74,1113.34,,5,5,borrowed_rate
     L,season,,,kept,Bass,complete,141.67,258.74,1113.34,,5,5,borrowed_rate
@@ -971,28 +952,27 @@ test "a note may have any commas on one line, and too few for a row on two" with
 }
 
 test "a day shift that was typed on a 12-hour clock is refused" with scenarios {
-  shifts = "shift,start,end,probability\nD,8:00,6:00,1\n"
   expect_refusal(
-    intake.Files { ..small_survey, shifts },
+    Sketch { ..small_survey, shifts: [",,Day,8:00,6:00,1"] }.files(),
     "shifts.csv:2: the shift ends before it starts, so use the 24-hour clock, as in 18:00 for 6 pm",
   )
 }
 
 test "a shift may run past midnight from 13:00, or up to it from earlier" with scenarios {
-  files = intake.Files {
+  lake_l = Sketch {
     ..small_survey,
-    lakes: "lake,first_day,last_day\nL,2026-06-01,2026-06-05\nM,2026-06-01,2026-06-05\n",
-    shifts: "lake,shift,start,end,probability\nL,D,13:00,03:00,1\nM,D,12:00,00:00,1\n",
-    counts: """
-      lake,date,shift,time,anglers
-      L,2026-06-01,D,14:00,2
-      L,2026-06-02,D,01:00,4
-      M,2026-06-01,D,14:00,1
-      M,2026-06-02,D,23:00,3
-      """,
+    shifts: [",,Day,13:00,03:00,1"],
+    counts: ["06-01,Day,14:00,2", "06-02,Day,01:00,4"],
   }
 
-  expect_csv(files, """
+  lake_m = Sketch {
+    name: "M",
+    last_day: "06-05",
+    shifts: [",,Day,12:00,00:00,1"],
+    counts: ["06-01,Day,14:00,1", "06-02,Day,23:00,3"],
+  }
+
+  expect_csv(files_of([lake_l, lake_m]), """
     L,season,,,hours,,complete,210.00,70.00,889.42,,5,5,
     L,season,,,kept,,complete,35.00,35.00,444.71,,5,5,
     L,season,,,kept,Bass,complete,35.00,35.00,444.71,,5,5,
@@ -1013,23 +993,14 @@ test "a shift may run past midnight from 13:00, or up to it from earlier" with s
 }
 
 test "a lone day with half the weight leaves a merged group 2 degrees of freedom" with scenarios {
-  files = intake.Files {
-    ..small_survey,
-    lakes: "lake,first_day,last_day\nL,2026-06-01,2026-07-31\n",
-    counts: """
-      lake,date,shift,time,anglers
-      L,2026-06-01,D,09:00,20
-      L,2026-07-01,D,09:00,5
-      L,2026-07-02,D,09:00,15
-      L,2026-07-03,D,09:00,5
-      L,2026-07-06,D,09:00,15
-      L,2026-07-07,D,09:00,5
-      L,2026-07-08,D,09:00,15
-      L,2026-07-09,D,09:00,5
-      L,2026-07-10,D,09:00,15
-      """,
-    interviews: "lake,date,shift,interview,anglers,hours,trip\n",
-    catches: "lake,date,interview,species,kept,released\n",
+  lake_l = Sketch {
+    name: "L",
+    last_day: "07-31",
+    counts: [
+      "06-01,Day,09:00,20", "07-01,Day,09:00,5", "07-02,Day,09:00,15", "07-03,Day,09:00,5",
+      "07-06,Day,09:00,15", "07-07,Day,09:00,5", "07-08,Day,09:00,15", "07-09,Day,09:00,5",
+      "07-10,Day,09:00,15",
+    ],
   }
 
   rows = """
@@ -1049,35 +1020,30 @@ test "a lone day with half the weight leaves a merged group 2 degrees of freedom
     ,all_lakes,,,kept,,unestimated,,,,,61,0,merged not_sampled no_interviews
     ,all_lakes,,,released,,unestimated,,,,,61,0,merged not_sampled no_interviews
     """
-  expect_csv(files, rows, "--format csv --merge-thin --all-lakes")
+  expect_csv(lake_l.files(), rows, "--format csv --merge-thin --all-lakes")
 }
 
 test "equal weights keep their degrees of freedom, and unequal ones round down" with scenarios {
-  files = intake.Files {
-    ..small_survey,
-    lakes: "lake,first_day,last_day\nL,2026-06-29,2026-07-02\nM,2026-06-29,2026-07-09\n",
-    counts: """
-      lake,date,shift,time,anglers
-      L,2026-06-29,D,09:00,2
-      L,2026-06-30,D,09:00,4
-      L,2026-07-01,D,09:00,6
-      L,2026-07-02,D,09:00,9
-      M,2026-06-29,D,09:00,8
-      M,2026-07-01,D,09:00,1
-      M,2026-07-02,D,09:00,2
-      M,2026-07-03,D,09:00,3
-      M,2026-07-06,D,09:00,4
-      M,2026-07-07,D,09:00,5
-      """,
-    interviews: """
-      lake,date,shift,interview,anglers,hours,trip
-      L,2026-07-01,D,1,1,2,finished
-      L,2026-07-02,D,1,1,2,finished
-      """,
-    catches: "lake,date,interview,species,kept,released\nL,2026-07-01,1,Bass,1,0\n",
+  lake_l = Sketch {
+    name: "L",
+    first_day: "06-29",
+    last_day: "07-02",
+    counts: ["06-29,Day,09:00,2", "06-30,Day,09:00,4", "07-01,Day,09:00,6", "07-02,Day,09:00,9"],
+    interviews: ["07-01,Day,1,1,2,finished", "07-02,Day,1,1,2,finished"],
+    catches: ["07-01,1,Bass,1,0"],
   }
 
-  expect_merged_csv(files, """
+  lake_m = Sketch {
+    name: "M",
+    first_day: "06-29",
+    last_day: "07-09",
+    counts: [
+      "06-29,Day,09:00,8", "07-01,Day,09:00,1", "07-02,Day,09:00,2", "07-03,Day,09:00,3",
+      "07-06,Day,09:00,4", "07-07,Day,09:00,5",
+    ],
+  }
+
+  expect_merged_csv(files_of([lake_l, lake_m]), """
     L,season,,,hours,,complete,210.00,59.72,190.03,,4,4,merged
     L,season,,,kept,,complete,45.00,49.92,158.83,,4,4,merged borrowed_rate
     L,season,,,kept,Bass,complete,45.00,49.92,158.83,,4,4,merged borrowed_rate
@@ -1101,27 +1067,20 @@ test "equal weights keep their degrees of freedom, and unequal ones round down" 
 }
 
 test "words may be capitalized, and ignored columns may share a name" with scenarios {
-  files = intake.Files {
+  capitalized = Sketch {
     ..small_survey,
-    shifts: """
-      day_type,shift,start,end,probability
-      Weekday,D,08:00,18:00,1
-      WEEKEND,D,06:00,18:00,1
-      """,
-    counts: """
-      lake,date,shift,time,anglers,notes,Notes
-      L,2026-06-01,D,09:00,2,rain,cold
-      L,2026-06-02,D,09:00,4,,
-      """,
-    interviews: """
-      lake,date,shift,interview,anglers,hours,trip
-      L,2026-06-01,D,1,1,2,Finished
-      L,2026-06-01,D,2,1,3,UNFINISHED
-      L,2026-06-02,D,1,1,2,finished
-      """,
+    shifts: [",Weekday,Day,08:00,18:00,1", ",WEEKEND,Day,06:00,18:00,1"],
+    interviews: [
+      "06-01,Day,1,1,2,Finished", "06-01,Day,2,1,3,UNFINISHED", "06-02,Day,1,1,2,finished",
+    ],
   }
 
-  expect_csv(files, """
+  counts = """
+    lake,date,shift,time,anglers,notes,Notes
+    L,2026-06-01,Day,09:00,2,rain,cold
+    L,2026-06-02,Day,09:00,4,,
+    """
+  expect_csv(Files { ..capitalized.files(), counts }, """
     L,season,,,hours,,complete,150.00,50.00,635.30,,5,5,
     L,season,,,kept,,complete,16.67,16.67,211.77,,5,5,
     L,season,,,kept,Bass,complete,16.67,16.67,211.77,,5,5,
@@ -1138,11 +1097,11 @@ test "words may be capitalized, and ignored columns may share a name" with scena
 test "a column that's read can't appear twice" with scenarios {
   counts = """
     lake,date,shift,time,anglers,Anglers
-    L,2026-06-01,D,09:00,2,3
-    L,2026-06-02,D,09:00,4,5
+    L,2026-06-01,Day,09:00,2,3
+    L,2026-06-02,Day,09:00,4,5
     """
   expect_refusal(
-    intake.Files { ..small_survey, counts },
+    Files { ..small_survey.files(), counts },
     "counts.csv:1: two columns have the same name",
   )
 }
