@@ -54,3 +54,12 @@ pub fn june_lake(
   shifts: List<Text> = [",,AM,06:00,14:00,0.25", ",,PM,14:00,22:00,0.75"]
   Sketch { name: "Mirror", shifts, counts, interviews, catches }.lake()
 }
+
+// Five weekdays with one shift of ten hours, which give 150 hours and 25 bass.
+pub const small_survey = Sketch {
+  name: "L",
+  last_day: "06-05",
+  counts: ["06-01,Day,09:00,2", "06-02,Day,09:00,4"],
+  interviews: ["06-01,Day,1,1,2,finished", "06-02,Day,1,1,2,finished"],
+  catches: ["06-01,1,Bass,1,0"],
+}
