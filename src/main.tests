@@ -81,6 +81,19 @@ test "a reader that goes away ends the tool with 141" with scenarios {
   })
 }
 
+test "a missing catches.csv isn't taken for no catch" with scenarios {
+  with_sample(() => {
+    for (name, contents) in sample {
+      if name != "catches.csv" { write_file("other/{name}", contents) }
+    }
+
+    expect run_command("other") == CommandResult {
+      exit_code: 2,
+      stderr: "creel: \"other/catches.csv\": no such file or folder\n",
+    }
+  })
+}
+
 test "without holidays.csv, no day is a holiday" with scenarios {
   with_sample(() => {
     for (name, contents) in sample {

@@ -1,8 +1,16 @@
 // The reports with --all-lakes.
 import server/scenarios { CommandResult, run_command }
-import ../fixtures { Sketch, files_of }
+import ../fixtures { Sketch, files_of, small_survey }
 import ../intake { Files }
 import ../main { expect_csv, expect_run, with_sample }
+
+// It has one sampled weekday and no sampled weekend day, and lists no species.
+const thin_lake = Sketch {
+  name: "M",
+  last_day: "06-07",
+  counts: ["06-03,Day,09:00,3"],
+  interviews: ["06-03,Day,1,1,2,finished"],
+}
 
 fn upper_and_lower() -> Files {
   upper = Sketch {
@@ -325,4 +333,79 @@ test "the rows for all lakes add up merged groups, and have every lake's warning
     ,all_lakes,,,released,Trout,complete,0.00,0.00,0.00,,10,10,merged borrowed_rate zero_error
     """
   expect_csv(files_of([pond, creek]), rows, "--format csv --merge-thin --all-lakes")
+}
+
+test "a lake's gaps and unknown error count for a species that it doesn't list" with scenarios {
+  rows = """
+    L,season,,,hours,,complete,150.00,50.00,635.30,,5,5,
+    L,season,,,kept,,complete,25.00,25.00,317.65,,5,5,
+    L,season,,,kept,Bass,complete,25.00,25.00,317.65,,5,5,
+    L,season,,,released,,complete,0.00,0.00,0.00,,5,5,zero_error
+    L,season,,,released,Bass,complete,0.00,0.00,0.00,,5,5,zero_error
+    L,group,2026-06,weekday,hours,,complete,150.00,50.00,635.30,,5,5,
+    L,group,2026-06,weekday,kept,,complete,25.00,25.00,317.65,,5,5,
+    L,group,2026-06,weekday,kept,Bass,complete,25.00,25.00,317.65,,5,5,
+    L,group,2026-06,weekday,released,,complete,0.00,0.00,0.00,,5,5,zero_error
+    L,group,2026-06,weekday,released,Bass,complete,0.00,0.00,0.00,,5,5,zero_error
+    M,season,,,hours,,partial,150.00,,,,7,5,not_sampled one_day
+    M,season,,,kept,,partial,0.00,,,,7,5,not_sampled one_day
+    M,season,,,released,,partial,0.00,,,,7,5,not_sampled one_day
+    M,group,2026-06,weekday,hours,,complete,150.00,,,,5,5,one_day
+    M,group,2026-06,weekday,kept,,complete,0.00,,,,5,5,one_day
+    M,group,2026-06,weekday,released,,complete,0.00,,,,5,5,one_day
+    M,group,2026-06,weekend,hours,,unestimated,,,,,2,0,not_sampled
+    M,group,2026-06,weekend,kept,,unestimated,,,,,2,0,not_sampled
+    M,group,2026-06,weekend,released,,unestimated,,,,,2,0,not_sampled
+    ,all_lakes,,,hours,,partial,300.00,,,50.00,12,10,not_sampled one_day
+    ,all_lakes,,,kept,,partial,25.00,,,25.00,12,10,not_sampled one_day
+    ,all_lakes,,,kept,Bass,partial,25.00,,,25.00,12,10,not_sampled one_day
+    ,all_lakes,,,released,,partial,0.00,,,,12,10,not_sampled one_day
+    ,all_lakes,,,released,Bass,partial,0.00,,,,12,10,not_sampled one_day
+    """
+  expect_csv(files_of([small_survey, thin_lake]), rows, "--format csv --all-lakes")
+}
+
+test "the text report has those gaps too, and each lake's own holidays" with scenarios {
+  var files = files_of([Sketch { ..small_survey, catches: ["06-01,1,Bass,2,0"] }, thin_lake])
+  files.holidays = "date\n2026-06-06\n2026-07-03\n"
+  report = """
+    L: 2026-06-01 to 2026-06-05, 5 days
+    Holidays counted as weekend days: none
+
+    Season                 Estimate  Std. error  95% margin  Days covered
+    Hours fished              150.0        50.0      ±635.3         all 5
+    Kept: all species          50.0        50.0      ±635.3         all 5
+    Kept: Bass                 50.0        50.0      ±635.3         all 5
+    Released: all species       0.0         0.0        ±0.0         all 5
+    Released: Bass              0.0         0.0        ±0.0         all 5
+
+    Group             Days  Sampled  Counts  Interviews  No catch  Interview hours
+    2026-06 weekdays     5        2       2           2         1              4.0
+
+    * An error of 0.0 only means that the sampled days agreed, as when no such fish was seen.
+
+    M: 2026-06-01 to 2026-06-07, 7 days
+    Holidays counted as weekend days: 2026-06-06
+
+    Season                 Estimate  Std. error  95% margin  Days covered
+    Hours fished              150.0     unknown     unknown   only 5 of 7
+    Kept: all species           0.0     unknown     unknown   only 5 of 7
+    Released: all species       0.0     unknown     unknown   only 5 of 7
+
+    Group             Days  Sampled  Counts  Interviews  No catch  Interview hours
+    2026-06 weekdays     5        1       1           1         1              2.0
+    2026-06 weekends     2        0       0           0         0              0.0
+
+    * 2026-06 weekdays: only one day was sampled, so its error is unknown.
+    * 2026-06 weekends: unestimated, since no day was sampled. The totals leave it out.
+
+    All lakes              Estimate     Std. error  95% margin   Days covered
+    Hours fished              300.0  at least 50.0     unknown  only 10 of 12
+    Kept: all species          50.0  at least 50.0     unknown  only 10 of 12
+    Kept: Bass                 50.0  at least 50.0     unknown  only 10 of 12
+    Released: all species       0.0        unknown     unknown  only 10 of 12
+    Released: Bass              0.0        unknown     unknown  only 10 of 12
+
+    """
+  expect_run(files, "--all-lakes", CommandResult { stdout: report })
 }

@@ -1,8 +1,8 @@
 // The reports with --merge-thin.
 import server/scenarios { CommandResult }
 import ../fixtures { Sketch, files_of }
-import ../main { expect_csv, expect_run }
 import ../intake { Files }
+import ../main { expect_csv, expect_run }
 
 fn expect_merged_csv(files: Files, rows: Str) {
   expect_csv(files, rows, "--format csv --merge-thin")

@@ -146,6 +146,24 @@ test "a shift may run past midnight from 13:00, or up to it from earlier" with s
     """)
 }
 
+test "probabilities that add up to 0.9 are refused" with scenarios {
+  short = Sketch { ..small_survey, shifts: [",,Day,08:00,18:00,0.5", ",,Late,18:00,20:00,0.4"] }
+  expect_refusal(
+    short.files(),
+    "shifts.csv: the probabilities for L on 2026-06 weekdays add up to 0.9, not 1",
+  )
+}
+
+test "counts at both 24:00 and 00:00 are refused" with scenarios {
+  night = Sketch {
+    ..small_survey,
+    shifts: [",,Day,20:00,04:00,1"],
+    counts: ["06-01,Day,24:00,2", "06-01,Day,00:00,2", "06-02,Day,22:00,4"],
+  }
+
+  expect_refusal(night.files(), "counts.csv:3: that shift already has a count at 00:00")
+}
+
 test "minutes that were typed as hours are refused" with scenarios {
   (trip, options) = each(("120,unfinished", ""), ("24.0001,finished", "--format csv"))
   var mistyped = copy small_survey

@@ -1,6 +1,7 @@
 // The warnings in the CSV's last column.
 import server/scenarios
-import ../fixtures { Sketch }
+import ../fixtures { Sketch, small_survey }
+import ../intake { Files }
 import ../main { expect_csv }
 
 test "the CSV warns of a catch of zero where a clerk saw fish" with scenarios {
@@ -86,5 +87,71 @@ test "a season's row doesn't take zero_error from its groups" with scenarios {
     Pond,group,2026-06,weekend,hours,,complete,0.00,0.00,0.00,,2,2,same_hours zero_error
     Pond,group,2026-06,weekend,kept,,complete,0.00,0.00,0.00,,2,2,same_hours zero_error
     Pond,group,2026-06,weekend,released,,complete,0.00,0.00,0.00,,2,2,same_hours zero_error
+    """)
+}
+
+test "one day's interviews give a catch an error if the other days counted nobody" with scenarios {
+  quiet = Sketch {
+    ..small_survey,
+    counts: ["06-01,Day,09:00,2", "06-02,Day,09:00,0"],
+    interviews: ["06-01,Day,1,1,2,finished"],
+  }
+
+  expect_csv(quiet.files(), """
+    L,season,,,hours,,complete,50.00,50.00,635.30,,5,5,
+    L,season,,,kept,,complete,25.00,25.00,317.65,,5,5,
+    L,season,,,kept,Bass,complete,25.00,25.00,317.65,,5,5,
+    L,season,,,released,,complete,0.00,0.00,0.00,,5,5,zero_error
+    L,season,,,released,Bass,complete,0.00,0.00,0.00,,5,5,zero_error
+    L,group,2026-06,weekday,hours,,complete,50.00,50.00,635.30,,5,5,
+    L,group,2026-06,weekday,kept,,complete,25.00,25.00,317.65,,5,5,
+    L,group,2026-06,weekday,kept,Bass,complete,25.00,25.00,317.65,,5,5,
+    L,group,2026-06,weekday,released,,complete,0.00,0.00,0.00,,5,5,zero_error
+    L,group,2026-06,weekday,released,Bass,complete,0.00,0.00,0.00,,5,5,zero_error
+    """)
+}
+
+test "a short trip's shift borrows a rate, but hours in no shift have no warning" with scenarios {
+  with_gap = Sketch {
+    ..small_survey,
+    shifts: [",,A,06:00,10:00,0.33", ",,B,10:00,14:00,0.33", ",,C,17:00,19:00,0.33"],
+    counts: ["06-01,A,07:00,2", "06-01,A,09:00,4", "06-01,C,18:00,4", "06-02,B,11:00,5"],
+    interviews: [
+      "06-01,A,1,1,0.25,unfinished", "06-01,C,2,2,3,unfinished", "06-02,B,1,1,2.5,finished",
+    ],
+    catches: ["06-01,1,Bass,1,0", "06-02,1,Bass,3,1"],
+  }
+
+  expect_csv(with_gap.files(), """
+    L,season,,,hours,,complete,225.00,75.00,952.95,,5,5,
+    L,season,,,kept,,complete,292.50,72.00,914.83,,5,5,borrowed_rate
+    L,season,,,kept,Bass,complete,292.50,72.00,914.83,,5,5,borrowed_rate
+    L,season,,,released,,complete,64.50,60.00,762.36,,5,5,borrowed_rate
+    L,season,,,released,Bass,complete,64.50,60.00,762.36,,5,5,borrowed_rate
+    L,group,2026-06,weekday,hours,,complete,225.00,75.00,952.95,,5,5,
+    L,group,2026-06,weekday,kept,,complete,292.50,72.00,914.83,,5,5,borrowed_rate
+    L,group,2026-06,weekday,kept,Bass,complete,292.50,72.00,914.83,,5,5,borrowed_rate
+    L,group,2026-06,weekday,released,,complete,64.50,60.00,762.36,,5,5,borrowed_rate
+    L,group,2026-06,weekday,released,Bass,complete,64.50,60.00,762.36,,5,5,borrowed_rate
+    """)
+}
+
+test "a sampled holiday leaves each type of day with one sample" with scenarios {
+  expect_csv(Files { ..small_survey.files(), holidays: "date\n2026-06-02\n" }, """
+    L,season,,,hours,,complete,120.00,,,,5,5,one_day
+    L,season,,,kept,,complete,40.00,,,,5,5,one_day
+    L,season,,,kept,Bass,complete,40.00,,,,5,5,one_day
+    L,season,,,released,,complete,0.00,,,,5,5,one_day
+    L,season,,,released,Bass,complete,0.00,,,,5,5,one_day
+    L,group,2026-06,weekday,hours,,complete,80.00,,,,4,4,one_day
+    L,group,2026-06,weekday,kept,,complete,40.00,,,,4,4,one_day
+    L,group,2026-06,weekday,kept,Bass,complete,40.00,,,,4,4,one_day
+    L,group,2026-06,weekday,released,,complete,0.00,,,,4,4,one_day
+    L,group,2026-06,weekday,released,Bass,complete,0.00,,,,4,4,one_day
+    L,group,2026-06,weekend,hours,,complete,40.00,,,,1,1,one_day
+    L,group,2026-06,weekend,kept,,complete,0.00,,,,1,1,one_day
+    L,group,2026-06,weekend,kept,Bass,complete,0.00,,,,1,1,one_day
+    L,group,2026-06,weekend,released,,complete,0.00,,,,1,1,one_day
+    L,group,2026-06,weekend,released,Bass,complete,0.00,,,,1,1,one_day
     """)
 }
