@@ -1,4 +1,4 @@
-import ./fixtures { Sketch, june_lake }
+import ./fixtures { Sketch, expect_estimate, june_lake }
 import ./grouping { Grouping }
 import ./survey { Catch, Interview, Lake, PartySize, Trip, TripHours }
 
@@ -6,12 +6,6 @@ fn weekday_hours(lake: Lake) -> Estimate { hours_fished(Grouping(lake).groups[0]
 
 fn weekday_catch(lake: Lake) -> Estimate {
   fish_caught(Grouping(lake).groups[0], Target { fate: :kept, species: none })
-}
-
-fn is_about(found: Estimate, value: F64, standard_error: F64) -> Bool {
-  found is :measured(measured)
-    and measured.value.is_near(value, 1e-6)
-    and measured.variance.sqrt().is_near(standard_error, 1e-6)
 }
 
 test "a shift's mean count is expanded by its length and its chance" {
@@ -25,11 +19,8 @@ test "a day whose shifts were all worked is their sum, and is still one day" {
 }
 
 test "a count of nobody is a sample, and a weekend's count isn't a weekday's" {
-  expect is_about(
-    weekday_hours(june_lake(["06-01,AM,07:00,3", "06-02,PM,15:00,0"])),
-    1056.0,
-    1056.0,
-  )
+  lake = june_lake(["06-01,AM,07:00,3", "06-02,PM,15:00,0"])
+  expect_estimate(weekday_hours(lake), 1056.0, 1056.0, 1)
   expect weekday_hours(june_lake(["06-06,AM,07:00,3"])) == :unestimated
 }
 
@@ -83,7 +74,7 @@ test "a night is one sampled day only if its counts have the date on which it st
   expect weekday_hours(night.lake()) == :error_unknown(22.0 * 18.0)
 
   misdated = Sketch { ..night, counts: ["06-01,Night,23:00,4", "06-02,Night,01:00,2"] }
-  expect is_about(weekday_hours(misdated.lake()), 22.0 * 18.0, 22.0 * 6.0)
+  expect_estimate(weekday_hours(misdated.lake()), 22.0 * 18.0, 22.0 * 6.0, 1)
 }
 
 // A day's shifts, with the anglers who fish all through each and the fish that each keeps an hour.
@@ -166,7 +157,7 @@ test "each day's hours are multiplied by its own rate" {
     ["06-01,AM,a,1,4,finished", "06-02,PM,a,2,2,unfinished"],
     ["06-01,a,Pike,1,0", "06-02,a,Pike,6,0"],
   )
-  expect is_about(weekday_catch(lake), 22.0 * (24.0 + 48.0) / 2.0, 22.0 * 12.0)
+  expect_estimate(weekday_catch(lake), 22.0 * (24.0 + 48.0) / 2.0, 22.0 * 12.0, 1)
 }
 
 test "a shift with no interviews borrows the group's rate, and its error" {
@@ -178,10 +169,11 @@ test "a shift with no interviews borrows the group's rate, and its error" {
 
   // Without each day in turn, the daily means are 0, 80 and 48.
   squares = 80.0 * 80.0 + 48.0 * 48.0 - 128.0 * 128.0 / 3.0
-  expect is_about(
+  expect_estimate(
     weekday_catch(lake),
     22.0 * (96.0 + 32.0) / 3.0,
     22.0 * (squares * 2.0 / 3.0).sqrt(),
+    2,
   )
 }
 

@@ -1,4 +1,5 @@
-// Builds small surveys for tests.
+// Builds small surveys for tests, and checks their estimates.
+import ./estimate { Estimate }
 import ./intake { Files }
 import ./survey { Lake }
 
@@ -62,4 +63,11 @@ pub const small_survey = Sketch {
   counts: ["06-01,Day,09:00,2", "06-02,Day,09:00,4"],
   interviews: ["06-01,Day,1,1,2,finished", "06-02,Day,1,1,2,finished"],
   catches: ["06-01,1,Bass,1,0"],
+}
+
+pub fn expect_estimate(found: Estimate, value: F64, standard_error: F64, degrees_of_freedom: Int) {
+  :measured(measured) = found else panic("it has no error")
+  expect measured.value.is_near(value, 1e-9)
+  expect measured.variance.sqrt().is_near(standard_error, 1e-9)
+  expect measured.degrees_of_freedom == degrees_of_freedom
 }

@@ -1,7 +1,6 @@
 import ./caveats
-import ./estimate { Estimate }
 import ./expansion { fish_caught, hours_fished }
-import ./fixtures { Sketch }
+import ./fixtures { Sketch, expect_estimate }
 import ./rates { Target }
 import ./survey { Lake }
 
@@ -18,13 +17,6 @@ fn both_months(lake: Lake) -> Group {
   var group = copy months[0]
   group.merge(months[1])
   group
-}
-
-fn expect_estimate(found: Estimate, value: F64, standard_error: F64, degrees_of_freedom: Int) {
-  :measured(measured) = found else panic("it has no error")
-  expect measured.value.is_near(value, 1e-9)
-  expect measured.variance.sqrt().is_near(standard_error, 1e-9)
-  expect measured.degrees_of_freedom == degrees_of_freedom
 }
 
 test "each sampled day of a merged group stands for its own month" {

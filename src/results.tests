@@ -88,24 +88,66 @@ fn Party.with_no_catch(self) -> draws.Party {
   }
 }
 
-test "an interview with no catch never raises any figure, and leaves hours alone" (
+// The labels of the first lake's groups, and its figures.
+fn first_lake_of(survey: draws.Survey, merges_thin: Bool) -> (List<Text>, List<Figure>) {
+  lakes = intake.read_survey(survey.files())
+  grouping = Grouping(lakes[0], merges_thin)
+  (grouping.groups.map(group => group.label()), figures(grouping))
+}
+
+fn is_no_higher(after: Total, before: Total) -> Bool {
+  (after.value else 0.0) <= (before.value else 0.0) * (1.0 + 1e-12)
+}
+
+// This is rule 2 in NOTES.md.
+test "an interview with no catch raises no figure of the same groups, and leaves hours alone" (
   seed: u32,
-  choice: u16,
+  choices: (u16, u16),
   unlucky: Party,
 ) {
-  var survey = draws.survey(seed)
-  before = figures(Grouping(intake.read_survey(survey.files())[0]))
-  edit stratum =
-    survey.sites[0].strata.first_where(found => not found.visits.is_empty()) else return
-  edit visit = stratum.visits[Int(choice) % stratum.visits.size]
-  visit.parties.push(unlucky.with_no_catch())
+  merges_thin = each(false, true)
+  var survey = draws.survey(seed, is_long: merges_thin)
+  (groups_before, before) = first_lake_of(survey, merges_thin)
 
-  after = figures(Grouping(intake.read_survey(survey.files())[0]))
-  expect after[0] == before[0]
-  for position, found in after {
-    value = found.season.value else panic("there's an interview")
-    expect value <= (before[position].season.value else 0.0) * (1.0 + 1e-12)
+  edit strata = survey.sites[0].strata
+  sampled = List.filled_by(strata.size, at => at).filter(at => not strata[at].visits.is_empty())
+  if sampled.is_empty() { return }
+  edit visits = strata[sampled[Int(choices.0) % sampled.size]].visits
+  visits[Int(choices.1) % visits.size].parties.push(unlucky.with_no_catch())
+
+  (groups_after, after) = first_lake_of(survey, merges_thin)
+  for position, label in groups_after {
+    position_before = groups_before.find(label) else continue
+    for row, figure in after {
+      expect is_no_higher(figure.by_group[position], before[row].by_group[position_before])
+    }
   }
+
+  if merges_thin and groups_after != groups_before { return }
+  expect after[0] == before[0]
+  for row, figure in after {
+    expect figure.season.value is not none and is_no_higher(figure.season, before[row].season)
+  }
+}
+
+fn kept_after_merging(interviews: [Text]) -> F64? {
+  counts: List<Text> = [
+    "06-26,Day,10:00,1", "06-29,Day,10:00,1", "06-30,Day,10:00,9", "07-01,Day,10:00,1",
+    "07-02,Day,10:00,1",
+  ]
+  catches: List<Text> = ["06-26,1,Bass,6,0"]
+  pond = Sketch { first_day: "06-26", last_day: "07-02", counts, interviews, catches }
+  figures(Grouping(pond.lake(), merges_thin: true))[1].season.value
+}
+
+// Rule 2 in NOTES.md allows this, and README.md warns of it.
+test "an interview with no catch can keep a month from borrowing a lower rate" {
+  interviews: List<Text> = [
+    "06-26,Day,1,1,2,finished", "07-01,Day,1,1,2,finished", "07-02,Day,1,1,2,finished",
+    "06-29,Day,1,1,2,finished",
+  ]
+  expect agrees(kept_after_merging(interviews[..3]), 30.0 + 100.0 * 6.0 / 6.0, 0.0)
+  expect agrees(kept_after_merging(interviews), 30.0 + 90.0 * 6.0 / 4.0, 0.0)
 }
 
 test "the random surveys have every kind of season" {
@@ -206,57 +248,4 @@ test "after merging, two days of each type are enough for a margin" (seed: u32) 
       expect found.all(figure => figure.season.error is :measured(_, _))
     }
   }
-}
-
-// Each group's estimates of fish after merging, by its label.
-fn merged_catches(survey: draws.Survey) -> Map<Text, List<F64?>> {
-  lakes = intake.read_survey(survey.files())
-  grouping = Grouping(lakes[0], merges_thin: true)
-  catches = figures(grouping).filter(figure => figure.quantity != :hours)
-  var found = Map<Text, List<F64?>>()
-  for position, group in grouping.groups {
-    found[group.label()] = catches.map(figure => figure.by_group[position].value)
-  }
-
-  found
-}
-
-test "an interview with no catch never raises a merged group's catch" (
-  seed: u32,
-  choices: (u16, u16),
-  unlucky: Party,
-) {
-  var survey = draws.survey(seed, is_long: true)
-  before = merged_catches(survey)
-  edit strata = survey.sites[0].strata
-  edit visits = strata[Int(choices.0) % strata.size].visits
-  if visits.is_empty() { return }
-  visits[Int(choices.1) % visits.size].parties.push(unlucky.with_no_catch())
-
-  for label, after in merged_catches(survey) {
-    same_months = before.get(label) else continue
-    for position, value in after {
-      expect (value else 0.0) <= (same_months[position] else 0.0) * (1.0 + 1e-12)
-    }
-  }
-}
-
-fn kept_after_merging(interviews: [Text]) -> F64? {
-  counts: List<Text> = [
-    "06-26,Day,10:00,1", "06-29,Day,10:00,1", "06-30,Day,10:00,9", "07-01,Day,10:00,1",
-    "07-02,Day,10:00,1",
-  ]
-  catches: List<Text> = ["06-26,1,Bass,6,0"]
-  pond = Sketch { first_day: "06-26", last_day: "07-02", counts, interviews, catches }
-  figures(Grouping(pond.lake(), merges_thin: true))[1].season.value
-}
-
-// Rule 2 in NOTES.md allows this, and README.md warns of it.
-test "an interview with no catch can keep a month from borrowing a lower rate" {
-  interviews: List<Text> = [
-    "06-26,Day,1,1,2,finished", "07-01,Day,1,1,2,finished", "07-02,Day,1,1,2,finished",
-    "06-29,Day,1,1,2,finished",
-  ]
-  expect agrees(kept_after_merging(interviews[..3]), 30.0 + 100.0 * 6.0 / 6.0, 0.0)
-  expect agrees(kept_after_merging(interviews), 30.0 + 90.0 * 6.0 / 4.0, 0.0)
 }
