@@ -1,4 +1,6 @@
-// Divides a season into sampling groups, one for each month and type of day.
+// Divides a season into strata. A stratum is one type of day in one month, and is what days are
+// drawn from. A group, in groups.stet, is what's estimated: one stratum, or several that were
+// merged.
 import time { Date, YearMonth }
 
 // A holiday is a weekend day, since people fish then as they do on a Saturday.
@@ -14,35 +16,35 @@ pub DayType is FromText {
   fn read(text: Str) -> DayType? { DayType.from_name(text.lower_ascii()) }
 }
 
-pub data GroupKey { month: YearMonth, day_type: DayType }
+pub data StratumKey { month: YearMonth, day_type: DayType }
 
-pub fn GroupKey.label(self) -> Text { "{@month} {@day_type.name}s" }
+pub fn StratumKey.label(self) -> Text { "{@month} {@day_type.name}s" }
 
 // Includes both its first day and its last.
 pub data Season { first_day: Date, last_day: Date, holidays: Set<Date> }
 
 pub fn Season.touches_year(self, year: Int) -> Bool { @first_day.year <= year <= @last_day.year }
 
-pub fn Season.group_of(self, date: Date) -> GroupKey {
+pub fn Season.stratum_of(self, date: Date) -> StratumKey {
   claim result.month.year == date.year and result.month.month == date.month
   claim (result.day_type == :weekday) == (date.weekday() <= 5 and not @holidays.has(date))
 
   is_day_off = date.weekday() is 6 | 7 or @holidays.has(date)
-  GroupKey { month: date.year_month(), day_type: if is_day_off { :weekend } else { :weekday } }
+  StratumKey { month: date.year_month(), day_type: if is_day_off { :weekend } else { :weekday } }
 }
 
-// Returns the days of each group. A month's type of day with no days in the season has no group.
-pub fn Season.groups(self) -> Map<GroupKey, List<Date>> {
-  // Every day of the season is in its own group.
+// Returns the days of each stratum. One with no days in the season is left out.
+pub fn Season.strata(self) -> Map<StratumKey, List<Date>> {
+  // Every day of the season is in its own stratum.
   claim every date: Date {
     if is_in_season(self, date) {
-      result.get(@group_of(date)) is some(dates) and dates.has(date)
+      result.get(@stratum_of(date)) is some(dates) and dates.has(date)
     }
   }
 
-  // A group has no other days, and none of them twice.
+  // A stratum has no other days, and none of them twice.
   claim every key, dates in result {
-    every date in dates { is_in_season(self, date) and @group_of(date) == key }
+    every date in dates { is_in_season(self, date) and @stratum_of(date) == key }
   }
 
   claim every _, dates in result {
@@ -52,9 +54,9 @@ pub fn Season.groups(self) -> Map<GroupKey, List<Date>> {
   claim result.entry_list().sum(entry => entry.value.size) == season_length(self)
 
   dates = @first_day.through(@last_day)
-  groups = dates.group_by(date => @group_of(date))
-  proof sum_by_groups(dates, date => @group_of(date), groups, _ => 1)
-  groups
+  strata = dates.group_by(date => @stratum_of(date))
+  proof sum_by_groups(dates, date => @stratum_of(date), strata, _ => 1)
+  strata
 }
 
 pub spec fn season_length(season: Season) -> Int {

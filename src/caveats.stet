@@ -89,7 +89,7 @@ pub fn for_group(group: Group) -> List<Caveat> {
 fn for_nights(group: Group) -> List<Caveat> {
   var shortened = Map<Text, Text>()
   for day in group.sampled_days {
-    for key, shift in day.month.shifts {
+    for key, shift in day.stratum.shifts {
       if shift.overrun > 0.0 and not shortened.has(key) { shortened[key] = shift.name }
     }
   }

@@ -170,11 +170,15 @@ fn shift_hours(worked: WorkedShift) -> F64 {
 // rounded probabilities, such as three of 0.33, don't add a bias.
 fn day_factor(day: Sample) -> F64 {
   worked = day.shifts.map((_, worked) => worked.shift)
-  F64(shifts.total_probability(day.month.shifts.values())) / F64(shifts.total_probability(worked))
+  F64(shifts.total_probability(day.stratum.shifts.values())) / F64(shifts.total_probability(worked))
 }
 
 // A sampled day stands for its share of its own month's days. Within one month those are equal, and
 // a weight of 1 keeps the mean free of any further rounding.
 fn day_weight(group: Group, day: Sample) -> F64 {
-  if group.is_merged() { F64(day.month.dates.size) / F64(day.month.sampled_days.size) } else { 1.0 }
+  if group.is_merged() {
+    F64(day.stratum.dates.size) / F64(day.stratum.sampled_days.size)
+  } else {
+    1.0
+  }
 }

@@ -203,8 +203,8 @@ type Thousandths = Int where 1 <= it <= 3000
 data Party { day: DayIndex, anglers: PartySize, length: Thousandths, trip: Trip }
 
 fn Party.join(self, edit lake: Lake, id: Str, kept: u8) {
-  edit group = lake.group(lake.groups.keys()[0]) else panic("June has weekdays")
-  edit day = group.sampled_days.get(group.dates[@day]) else panic("the first three are sampled")
+  edit stratum = lake.stratum(lake.strata.keys()[0]) else panic("June has weekdays")
+  edit day = stratum.sampled_days.get(stratum.dates[@day]) else panic("the first three are sampled")
   for _, edit worked in day.shifts {
     hours: TripHours = survey.Hours.units(10 * @length)
     catches: List<Catch> = if kept == 0 {

@@ -62,8 +62,8 @@ pub fn Grouping.new(lake: Lake, merges_thin: Bool = false) -> Grouping {
 }
 
 pub fn months_of(lake: Lake) -> List<Group> {
-  claim result.size == lake.groups.size
-  claim every position, entry in lake.groups.entry_list() {
+  claim result.size == lake.strata.size
+  claim every position, entry in lake.strata.entry_list() {
     identical(result[position], Group(entry.key, entry.value))
   }
 
@@ -71,22 +71,28 @@ pub fn months_of(lake: Lake) -> List<Group> {
     amount_in(result, :day(date)) == if is_in_season(lake.season, date) { 1 } else { 0 }
   }
 
-  months = lake.groups.map((key, month) => Group(key, month))
-  spec keys = lake.groups.keys()
+  months = lake.strata.map((key, stratum) => Group(key, stratum))
+  spec keys = lake.strata.keys()
   prove every date: Date {
     amount_in(months, :day(date)) == if is_in_season(lake.season, date) { 1 } else { 0 }
   } by {
     prove every at, key in keys {
       amount(months[at], :day(date))
-        == if is_in_season(lake.season, date) and key == lake.season.group_of(date) { 1 } else { 0 }
+        == if is_in_season(lake.season, date) and key == lake.season.stratum_of(date) {
+          1
+        } else {
+          0
+        }
     }
 
     prove amount_in(months, :day(date))
-      == keys.sum(key => if is_in_season(lake.season, date) and key == lake.season.group_of(date) {
-        1
-      } else {
-        0
-      })
+      == keys.sum(
+        key => if is_in_season(lake.season, date) and key == lake.season.stratum_of(date) {
+          1
+        } else {
+          0
+        }
+      )
   }
 
   months

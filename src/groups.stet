@@ -1,8 +1,8 @@
-// A group as it's estimated and reported: one type of day in one month, or in several that were
+// A group as it's estimated and reported: one stratum, or several of one type of day that were
 // merged.
 import time { Date, YearMonth }
-import ./calendar { DayType, GroupKey }
-import ./survey { Interview, MonthGroup, WorkedShift }
+import ./calendar { DayType, StratumKey }
+import ./survey { Interview, Stratum, WorkedShift }
 
 pub data Group {
   months: List<YearMonth>,
@@ -11,8 +11,8 @@ pub data Group {
   sampled_days: List<Sample>,
 }
 
-// A sampled day's worked shifts, and the month that it was drawn from.
-pub data Sample { month: read MonthGroup, shifts: read Map<Text, WorkedShift> }
+// A sampled day's worked shifts, and the stratum that it was drawn from.
+pub data Sample { stratum: read Stratum, shifts: read Map<Text, WorkedShift> }
 
 pub fn Sample.has_anglers(self) -> Bool { @shifts.any((_, worked) => worked.has_anglers()) }
 
@@ -20,19 +20,19 @@ pub fn Sample.has_interviews(self) -> Bool {
   @shifts.any((_, worked) => not worked.interviews.is_empty())
 }
 
-pub fn Group.new(key: GroupKey, month: MonthGroup) -> Group {
-  from month
+pub fn Group.new(key: StratumKey, stratum: Stratum) -> Group {
+  from stratum
   claim result.months == [key.month] and result.day_type == key.day_type
-  claim result.dates == month.dates and result.sampled_days.size == month.sampled_days.size
-  claim every position, day in month.sampled_days.values() {
+  claim result.dates == stratum.dates and result.sampled_days.size == stratum.sampled_days.size
+  claim every position, day in stratum.sampled_days.values() {
     identical(result.sampled_days[position].shifts, day.shifts)
   }
 
   Group {
     months: [key.month],
     day_type: key.day_type,
-    dates: month.dates,
-    sampled_days: month.sampled_days.map((_, day) => Sample { month, shifts: day.shifts }),
+    dates: stratum.dates,
+    sampled_days: stratum.sampled_days.map((_, day) => Sample { stratum, shifts: day.shifts }),
   }
 }
 

@@ -13,7 +13,7 @@ const lone_days = Sketch {
 
 // Merges the weekdays of a season that opens on June 29.
 fn both_months(lake: Lake) -> Group {
-  months = lake.groups.map((key, month) => Group(key, month))
+  months = lake.strata.map((key, stratum) => Group(key, stratum))
   var group = copy months[0]
   group.merge(months[1])
   group

@@ -2,11 +2,11 @@
 import csv
 import time { Date }
 import unicode
-import ./calendar { DayType, GroupKey, Season }
+import ./calendar { DayType, StratumKey, Season }
 import ./sheet { Refusal }
 import ./shifts { ClockTime, Probability, Shift }
 import ./survey {
-  Catch, MonthGroup, Interview, Lake, PartySize, SampledDay, Trip, TripHours, WorkedShift,
+  Catch, Stratum, Interview, Lake, PartySize, SampledDay, Trip, TripHours, WorkedShift,
 }
 
 // The text of each file.
@@ -112,7 +112,7 @@ data ShiftRow {
 
 ShiftRow is csv.Csv
 
-fn ShiftRow.applies_to(self, key: GroupKey) -> Bool {
+fn ShiftRow.applies_to(self, key: StratumKey) -> Bool {
   (@month is none or @month == key.month.month) and (@day_type is none or @day_type == key.day_type)
 }
 
@@ -150,31 +150,31 @@ fn read_probability(number: F64) -> Probability? {
 
 fn schedule(edit lake: Lake, shift: Shift, row: ShiftRow) {
   shift_key = unicode.name_key(shift.name)
-  for key in lake.groups.keys() {
+  for key in lake.strata.keys() {
     if not row.applies_to(key) { continue }
     place = "{lake.name} on {key.label()}"
-    edit group = lake.group(key) else panic("it's one of the lake's keys")
-    if group.shifts.has(shift_key) {
+    edit stratum = lake.stratum(key) else panic("it's one of the lake's keys")
+    if stratum.shifts.has(shift_key) {
       fail Refusal { reason: "{shift.name} is listed twice for {place}" }
     }
 
-    for _, other in group.shifts {
+    for _, other in stratum.shifts {
       if shift.overlaps(other) {
         fail Refusal { reason: "{shift.name} overlaps {other.name} for {place}" }
       }
     }
 
-    group.shifts[shift_key] = shift
+    stratum.shifts[shift_key] = shift
   }
 }
 
-// A group may have no shifts at all. It then can't have samples, and is reported as unestimated.
+// A stratum may have no shifts at all. It then can't have samples, and is reported as unestimated.
 fn Intake.check_probabilities(self) {
   var messages = List<Text>()
   for _, lake in @lakes {
-    for key, group in lake.groups {
-      total = shifts.total_probability(group.shifts.values())
-      if group.shifts.is_empty() or shifts.is_whole_day(total) { continue }
+    for key, stratum in lake.strata {
+      total = shifts.total_probability(stratum.shifts.values())
+      if stratum.shifts.is_empty() or shifts.is_whole_day(total) { continue }
       messages.push(
         "shifts.csv: the probabilities for {lake.name} on {key.label()} add up to "
           + "{total.text().without_trailing_zeros()}, not 1"
@@ -185,34 +185,34 @@ fn Intake.check_probabilities(self) {
   if not messages.is_empty() { fail sheet.Mistakes { messages } }
 }
 
-fn Intake.group_on(self, lake_name: Str, date: Date) -> edit MonthGroup fails Refusal {
+fn Intake.stratum_on(self, lake_name: Str, date: Date) -> edit Stratum fails Refusal {
   edit lake = @lake_named(lake_name)
   if not (lake.season.first_day <= date <= lake.season.last_day) {
     fail Refusal { reason: "{date} is outside the season at {lake.name}" }
   }
 
-  lake.group(lake.season.group_of(date)) else panic("every day of the season has a group")
+  lake.stratum(lake.season.stratum_of(date)) else panic("every day of the season has a stratum")
 }
 
 data CountRow { lake: Name, date: Date, shift: Name, time: ClockTime, anglers: u32 }
 CountRow is csv.Csv
 
 fn Intake.add_count(edit self, row: CountRow) {
-  // A count that isn't refused is in its own lake, group, day and shift, and replaces none.
+  // A count that isn't refused is in its own lake, stratum, day and shift, and replaces none.
   claim if succeeds {
     stored_count(old @lakes, row) is none and stored_count(@lakes, row) == row.anglers
   }
 
-  edit group = @group_on(row.lake, row.date)
-  prove group.dates.has(row.date)  // This keeps the proof of Lake's claims short.
+  edit stratum = @stratum_on(row.lake, row.date)
+  prove stratum.dates.has(row.date)  // This keeps the proof of Lake's claims short.
   shift_key = unicode.name_key(row.shift)
-  shift = group.shifts.get(shift_key)
+  shift = stratum.shifts.get(shift_key)
     else fail Refusal { reason: "shifts.csv has no shift {row.shift} for {row.lake} on {row.date}" }
   if not shift.includes(row.time) {
     fail Refusal { reason: "{row.time} is outside {shift.name}, {shift.start} to {shift.end}" }
   }
 
-  edit day = group.sampled_days.get_or_insert(row.date, SampledDay {})
+  edit day = stratum.sampled_days.get_or_insert(row.date, SampledDay {})
   edit worked = day.shifts.get_or_insert(shift_key, WorkedShift { shift })
   minute = worked.shift.minutes_into(row.time)
   if worked.counts.has(minute) {
@@ -229,8 +229,8 @@ spec fn stored_count(lakes: Map<Text, Lake>, row: CountRow) -> u32? {
 
 spec fn stored_shift(lakes: Map<Text, Lake>, name: Str, date: Date, shift: Str) -> WorkedShift? {
   lake = try lakes.get(unicode.name_key(name))
-  group = try lake.groups.get(lake.season.group_of(date))
-  day = try group.sampled_days.get(date)
+  stratum = try lake.strata.get(lake.season.stratum_of(date))
+  day = try stratum.sampled_days.get(date)
   day.shifts.get(unicode.name_key(shift))
 }
 
@@ -248,7 +248,7 @@ data InterviewRow {
 InterviewRow is csv.Csv
 
 fn Intake.add_interview(edit self, row: InterviewRow) {
-  // An interview that isn't refused is in its own lake, group, day and shift, and replaces none.
+  // An interview that isn't refused is in its own lake, stratum, day and shift, and replaces none.
   claim if succeeds { stored_interview(old @lakes, row) is none }
   claim if succeeds {
     stored_interview(@lakes, row) is some(stored)
@@ -270,7 +270,7 @@ fn Intake.add_interview(edit self, row: InterviewRow) {
     fail Refusal { reason: "hours: must be {limit}" }
   }
 
-  edit day = @group_on(row.lake, row.date).sampled_days.get(row.date)
+  edit day = @stratum_on(row.lake, row.date).sampled_days.get(row.date)
     else fail Refusal { reason: "counts.csv has no count for {row.lake} on {row.date}" }
   id = unicode.name_key(row.interview)
   if day.interview(id) is not none {
@@ -294,7 +294,7 @@ CatchRow is csv.Csv
 
 fn Intake.add_catch(edit self, row: CatchRow) {
   species = copy @species.get_or_insert(unicode.name_key(row.species), row.species)
-  edit day = @group_on(row.lake, row.date).sampled_days.get(row.date) else fail row.no_interview()
+  edit day = @stratum_on(row.lake, row.date).sampled_days.get(row.date) else fail row.no_interview()
   edit interview = day.interview(unicode.name_key(row.interview)) else fail row.no_interview()
   if interview.catches.any(fish => fish.species == species) {
     fail Refusal { reason: "that interview already has a row for {species}" }

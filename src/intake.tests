@@ -48,7 +48,7 @@ test "a file needs its columns, and a survey needs a lake" {
   expect mistakes(Files { ..valid, lakes: lakes_header }) == ["lakes.csv: there are no lakes"]
 }
 
-test "a shift applies to the groups that its row matches" {
+test "a shift applies to the strata that its row matches" {
   lakes = valid.lakes + "Long,2026-06-01,2026-07-31\n"
   rows = shifts_header + """
     ,6,,AM,06:00,14:00,0.5
@@ -57,7 +57,7 @@ test "a shift applies to the groups that its row matches" {
     long,7,weekend,Day,06:00,22:00,1
     """
   names = read_survey(Files { ..valid, lakes, shifts: rows })
-    .map(lake => lake.groups.map((_, group) => group.shifts.keys().join("+")).join(","))
+    .map(lake => lake.strata.map((_, stratum) => stratum.shifts.keys().join("+")).join(","))
   expect names == ["am+pm,am+late", "am+pm,am+late,,day"]
 }
 
@@ -95,7 +95,7 @@ test "every mistake in shifts.csv is named" {
 fn minutes_of_shift(start: Str, end: Str) -> Int? {
   rows = shifts_header + ",,,Only,{start},{end},1"
   lakes = read_survey(Files { ..valid, shifts: rows }) catch _ { return none }
-  lakes[0].groups.values()[0].shifts.values()[0].minutes()
+  lakes[0].strata.values()[0].shifts.values()[0].minutes()
 }
 
 fn on_12_hour_clock(minute: Int) -> Text {

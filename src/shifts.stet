@@ -31,7 +31,8 @@ pub data Shift {
   start: ClockTime,
   end: ClockTime,
   probability: Probability,
-  overrun: F64 = 0.0,  // its minutes that are in the next day's shifts, on its group's average day
+  // its minutes that are in the next day's shifts, on its stratum's average day
+  overrun: F64 = 0.0,
 }
 
 // Whether the shift takes in the minute that begins this long after midnight.

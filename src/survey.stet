@@ -1,47 +1,47 @@
-// What the clerks recorded, arranged by lake and sampling group.
+// What the clerks recorded, arranged by lake and stratum.
 import time { Date }
-import ./calendar { GroupKey, Season, is_in_season, season_length }
+import ./calendar { StratumKey, Season, is_in_season, season_length }
 import ./shifts { Shift }
 
 pub type Lake {
   pub name: Text,
   pub readonly season: Season,
-  pub readonly groups: Map<GroupKey, MonthGroup>,
+  pub readonly strata: Map<StratumKey, Stratum>,
   pub species: Set<Text> = Set(),
 }
-  // Every day of the season is in its own group.
+  // Every day of the season is in its own stratum.
   claim every date: Date {
     if is_in_season(@season, date) {
-      @groups.get(@season.group_of(date)) is some(group) and group.dates.has(date)
+      @strata.get(@season.stratum_of(date)) is some(stratum) and stratum.dates.has(date)
     }
   }
 
-  // A group has no other days, and none of them twice.
-  claim every key, group in @groups {
-    every date in group.dates {
+  // A stratum has no other days, and none of them twice.
+  claim every key, stratum in @strata {
+    every date in stratum.dates {
       is_in_season(@season, date)
-        and @season.group_of(date) == key
-        and group.dates.count_of(date) == 1
+        and @season.stratum_of(date) == key
+        and stratum.dates.count_of(date) == 1
     }
   }
 
-  claim @groups.values().sum(group => group.dates.size) == season_length(@season)
+  claim @strata.values().sum(stratum => stratum.dates.size) == season_length(@season)
 
-  // A sample only stands for the group that its day is in.
-  claim every _, group in @groups {
-    every date, _ in group.sampled_days { group.dates.has(date) }
+  // A sample only stands for the stratum that its day is in.
+  claim every _, stratum in @strata {
+    every date, _ in stratum.sampled_days { stratum.dates.has(date) }
   }
 
-pub fn Lake.group(self, key: GroupKey) -> edit MonthGroup? { @groups.get(key) }
+pub fn Lake.stratum(self, key: StratumKey) -> edit Stratum? { @strata.get(key) }
 
 // What was recorded for one type of day in one month.
-pub data MonthGroup {
+pub data Stratum {
   dates: List<Date>,
   shifts: Map<Text, Shift> = Map(),  // by the `unicode.name_key` of their names
   sampled_days: Map<Date, SampledDay> = Map(),
 }
 
-// Its shifts have the same keys as its group's.
+// Its shifts have the same keys as its stratum's.
 pub data SampledDay { shifts: Map<Text, WorkedShift> = Map() }
 
 pub fn SampledDay.interview(self, id: Str) -> edit Interview? {
@@ -87,33 +87,35 @@ pub fn Interview.has_no_catch(self) -> Bool {
 
 pub fn Interview.angler_hours(self) -> F64 { F64(@anglers) * F64(@hours) }
 
-// Returns a lake with no samples yet. Its groups are in order of month, with weekdays first.
+// Returns a lake with no samples yet. Its strata are in order of month, with weekdays first.
 pub fn Lake.new(name: Str, take season: Season) -> Lake {
   claim identical(result.season, old season)
-  claim every _, group in result.groups { group.sampled_days.is_empty() }
+  claim every _, stratum in result.strata { stratum.sampled_days.is_empty() }
 
-  unsorted = season.groups().entry_list()
+  unsorted = season.strata().entry_list()
   prove unsorted.all_distinct(entry => entry.key)
   calendar = unsorted.sorted_by(entry => (entry.key.month, Int(entry.key.day_type)))
-  groups = Map.of(calendar, entry => (entry.key, MonthGroup { dates: entry.value }))
+  strata = Map.of(calendar, entry => (entry.key, Stratum { dates: entry.value }))
   prove calendar.sum(entry => entry.value.size) == season_length(season)
   prove calendar.all_distinct(entry => entry.key)
-  prove groups.size == calendar.size
-  prove groups.values().map(group => group.dates.size) == calendar.map(entry => entry.value.size)
-  prove groups.values().sum(group => group.dates.size) == calendar.sum(entry => entry.value.size)
-  Lake { name, season, groups }
+  prove strata.size == calendar.size
+  prove strata.values().map(stratum => stratum.dates.size)
+    == calendar.map(entry => entry.value.size)
+  prove strata.values().sum(stratum => stratum.dates.size)
+    == calendar.sum(entry => entry.value.size)
+  Lake { name, season, strata: strata }
 }
 
-// The next day may be in a group whose shifts start before this group's night has ended. The
+// The next day may be in a stratum whose shifts start before this stratum's night has ended. The
 // minutes that they share are left to that day, or they'd be estimated twice.
 pub fn Lake.record_overruns(edit self) {
-  for key in @groups.keys() {
-    group = @groups.get(key) else panic("it's one of the lake's keys")
-    shifts = Map.of_pairs(group.shifts.map((name, shift) => {
-      (name, Shift { ..shift, overrun: @mean_overrun(shift, group.dates) })
+  for key in @strata.keys() {
+    stratum = @strata.get(key) else panic("it's one of the lake's keys")
+    shifts = Map.of_pairs(stratum.shifts.map((name, shift) => {
+      (name, Shift { ..shift, overrun: @mean_overrun(shift, stratum.dates) })
     }))
 
-    edit changed = @group(key) else panic("it's one of the lake's keys")
+    edit changed = @stratum(key) else panic("it's one of the lake's keys")
     changed.shifts = shifts
   }
 }
@@ -125,7 +127,8 @@ fn Lake.mean_overrun(self, shift: Shift, dates: [Date]) -> F64 {
   for date in dates {
     if date == @season.last_day { continue }
     next_day = date.plus_days(1) else panic("the season has a later day")
-    next = @groups.get(@season.group_of(next_day)) else panic("every day of the season has a group")
+    next =
+      @strata.get(@season.stratum_of(next_day)) else panic("every day of the season has a stratum")
     for _, other in next.shifts { minutes += shift.minutes_run_into(other) }
   }
 
