@@ -1,8 +1,8 @@
 // Adds up every lake's season, as one fishery.
 import ./calendar { season_length }
 import ./expansion { has_catch_data }
-import ./grouping { Grouping }
 import ./groups { Group }
+import ./merging { Grouping }
 import ./rates { Fate, Target }
 import ./results { Quantity, are_shares }
 import ./survey { Lake }

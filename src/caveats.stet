@@ -1,8 +1,8 @@
 // Says where a lake's samples were too thin: in sentences for the text report, and by kind for the
 // CSV.
 import ./expansion
-import ./grouping { Grouping }
 import ./groups { Group }
+import ./merging { Grouping }
 import ./rates { Target }
 
 // The CSV shows these names, in this order.

@@ -1,7 +1,7 @@
 // Expands a group's samples: from counts to a shift, from shifts to a day, and from days to the
 // whole group.
 import ./estimate { Estimate, Weighted, jackknife, mean, weighted_mean }
-import ./groups { Group, Sample }
+import ./groups { Group, SampledDay }
 import ./rates { Tally, Target, effort_of }
 import ./shifts
 import ./survey { WorkedShift }
@@ -77,17 +77,17 @@ pub spec fn has_catch_error(group: Group) -> Bool {
       or every day in group.sampled_days { has_interviews(day) or not has_anglers(day) })
 }
 
-pub spec fn has_interviews(day: Sample) -> Bool {
+pub spec fn has_interviews(day: SampledDay) -> Bool {
   any _, worked in day.shifts { not worked.interviews.is_empty() }
 }
 
-spec fn has_anglers(day: Sample) -> Bool {
+spec fn has_anglers(day: SampledDay) -> Bool {
   any _, worked in day.shifts {
     any _, anglers in worked.counts { anglers > 0 }
   }
 }
 
-spec fn day_effort(day: Sample) -> Int {
+spec fn day_effort(day: SampledDay) -> Int {
   claim result >= 0 and (result > 0) == has_interviews(day)
 
   day.shifts.values().sum(worked => shift_effort(worked))
@@ -119,7 +119,7 @@ pub fn borrows_rate(worked: WorkedShift) -> Bool {
   shift_hours(worked) > 0.0 and interviews.hours() < hours_for_own_rate
 }
 
-fn day_catch(group: Group, day: Sample, target: Target) -> DayCatch {
+fn day_catch(group: Group, day: SampledDay, target: Target) -> DayCatch {
   // Every interview of the day adds its effort, once.
   claim result.interviews.effort == day_effort(day)
   claim result.has_anglers == has_anglers(day)
@@ -168,14 +168,14 @@ fn shift_hours(worked: WorkedShift) -> F64 {
 // Takes what was seen in a day's worked shifts up to the whole day. For one shift that's 1 over its
 // probability, and if all were worked it's 1. Its month's total is used in place of 1 so that
 // rounded probabilities, such as three of 0.33, don't add a bias.
-fn day_factor(day: Sample) -> F64 {
+fn day_factor(day: SampledDay) -> F64 {
   worked = day.shifts.map((_, worked) => worked.shift)
   F64(shifts.total_probability(day.stratum.shifts.values())) / F64(shifts.total_probability(worked))
 }
 
 // A sampled day stands for its share of its own month's days. Within one month those are equal, and
 // a weight of 1 keeps the mean free of any further rounding.
-fn day_weight(group: Group, day: Sample) -> F64 {
+fn day_weight(group: Group, day: SampledDay) -> F64 {
   if group.is_merged() {
     F64(day.stratum.dates.size) / F64(day.stratum.sampled_days.size)
   } else {

@@ -1,5 +1,5 @@
 import ./fixtures { Sketch, expect_estimate, june_lake }
-import ./grouping { Grouping }
+import ./merging { Grouping }
 import ./survey { Catch, Interview, Lake, PartySize, Trip, TripHours }
 
 fn weekday_hours(lake: Lake) -> Estimate { hours_fished(Grouping(lake).groups[0]) }

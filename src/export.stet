@@ -2,9 +2,9 @@
 import csv
 import ./all_lakes
 import ./caveats { Kind }
-import ./grouping { Grouping, Scope }
 import ./groups { Group }
-import ./results { Quantity }
+import ./merging { Grouping }
+import ./results { Quantity, Scope }
 import ./survey { Lake }
 import ./total { Total }
 

@@ -3,7 +3,7 @@
 import random
 import time { Date }
 import ./fixtures { Sketch }
-import ./grouping { Grouping }
+import ./merging { Grouping }
 import ./results
 import ./total { Total }
 

@@ -8,15 +8,15 @@ pub data Group {
   months: List<YearMonth>,
   day_type: DayType,
   dates: List<Date>,
-  sampled_days: List<Sample>,
+  sampled_days: List<SampledDay>,
 }
 
-// A sampled day's worked shifts, and the stratum that it was drawn from.
-pub data Sample { stratum: read Stratum, shifts: read Map<Text, WorkedShift> }
+// A day's worked shifts, with the stratum that it was drawn from, since its group may have several.
+pub data SampledDay { stratum: read Stratum, shifts: read Map<Text, WorkedShift> }
 
-pub fn Sample.has_anglers(self) -> Bool { @shifts.any((_, worked) => worked.has_anglers()) }
+pub fn SampledDay.has_anglers(self) -> Bool { @shifts.any((_, worked) => worked.has_anglers()) }
 
-pub fn Sample.has_interviews(self) -> Bool {
+pub fn SampledDay.has_interviews(self) -> Bool {
   @shifts.any((_, worked) => not worked.interviews.is_empty())
 }
 
@@ -32,7 +32,7 @@ pub fn Group.new(key: StratumKey, stratum: Stratum) -> Group {
     months: [key.month],
     day_type: key.day_type,
     dates: stratum.dates,
-    sampled_days: stratum.sampled_days.map((_, day) => Sample { stratum, shifts: day.shifts }),
+    sampled_days: stratum.sampled_days.map((_, day) => SampledDay { stratum, shifts: day.shifts }),
   }
 }
 

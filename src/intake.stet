@@ -5,9 +5,7 @@ import unicode
 import ./calendar { DayType, StratumKey, Season }
 import ./sheet { Refusal }
 import ./shifts { ClockTime, Probability, Shift }
-import ./survey {
-  Catch, Stratum, Interview, Lake, PartySize, SampledDay, Trip, TripHours, WorkedShift,
-}
+import ./survey { Catch, DayLog, Interview, Lake, PartySize, Stratum, Trip, TripHours, WorkedShift }
 
 // The text of each file.
 pub data Files {
@@ -212,7 +210,7 @@ fn Intake.add_count(edit self, row: CountRow) {
     fail Refusal { reason: "{row.time} is outside {shift.name}, {shift.start} to {shift.end}" }
   }
 
-  edit day = stratum.sampled_days.get_or_insert(row.date, SampledDay {})
+  edit day = stratum.sampled_days.get_or_insert(row.date, DayLog {})
   edit worked = day.shifts.get_or_insert(shift_key, WorkedShift { shift })
   minute = worked.shift.minutes_into(row.time)
   if worked.counts.has(minute) {

@@ -2,7 +2,7 @@ import random
 import ./draws
 import ./export
 import ./fixtures { catches_header, counts_header, interviews_header, lakes_header, shifts_header }
-import ./grouping { Grouping }
+import ./merging { Grouping }
 
 // These tests are about the files' own text, so they write out whole rows in place of a Sketch.
 const valid = Files {

@@ -2,9 +2,9 @@
 import unicode
 import ./all_lakes
 import ./caveats
-import ./grouping { Grouping, Scope }
 import ./groups { Group }
-import ./results { Figure, Quantity }
+import ./merging { Grouping }
+import ./results { Figure, Quantity, Scope }
 import ./survey { Lake }
 import ./total { Total }
 

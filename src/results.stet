@@ -3,13 +3,16 @@ import unicode
 import ./calendar { DayType, season_length }
 import ./estimate { Estimate }
 import ./expansion
-import ./grouping { Grouping, Scope, amount_in, months_of }
 import ./groups { Group }
+import ./merging { Grouping, amount_in, months_of }
 import ./rates { Fate, Target }
 import ./survey { Lake }
 import ./total { Part, Total }
 
 pub type Quantity = hours | fish(Target)
+
+// What a total adds up.
+pub type Scope = group(read Grouping, read Group) | season(read Grouping) | all_lakes([Grouping])
 
 // `by_group` is in the order of the lake's groups.
 pub data Figure { quantity: Quantity, season: Total, by_group: List<Total> }

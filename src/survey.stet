@@ -38,13 +38,13 @@ pub fn Lake.stratum(self, key: StratumKey) -> edit Stratum? { @strata.get(key) }
 pub data Stratum {
   dates: List<Date>,
   shifts: Map<Text, Shift> = Map(),  // by the `unicode.name_key` of their names
-  sampled_days: Map<Date, SampledDay> = Map(),
+  sampled_days: Map<Date, DayLog> = Map(),
 }
 
-// Its shifts have the same keys as its stratum's.
-pub data SampledDay { shifts: Map<Text, WorkedShift> = Map() }
+// What was recorded on one date. Its shifts have the same keys as its stratum's.
+pub data DayLog { shifts: Map<Text, WorkedShift> = Map() }
 
-pub fn SampledDay.interview(self, id: Str) -> edit Interview? {
+pub fn DayLog.interview(self, id: Str) -> edit Interview? {
   for _, edit worked in @shifts {
     if worked.interviews.has(id) { return worked.interviews.get(id) }
   }

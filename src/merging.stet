@@ -13,9 +13,6 @@ pub type Grouping { pub readonly lake: read Lake, pub readonly groups: List<Grou
     amount_in(@groups, :day(date)) == if is_in_season(@lake.season, date) { 1 } else { 0 }
   }
 
-// What a total adds up.
-pub type Scope = group(read Grouping, read Group) | season(read Grouping) | all_lakes([Grouping])
-
 // What a merge must neither lose nor count twice.
 pub type Counted =
   | days
