@@ -3,7 +3,7 @@ import ./calendar { season_length }
 import ./expansion { has_catch_data }
 import ./groups { Group }
 import ./merging { Grouping }
-import ./rates { Fate, Target }
+import ./rates { Fate, Target, any_fish }
 import ./results { Quantity, are_shares }
 import ./survey { Lake }
 import ./total { Part, Total }
@@ -99,13 +99,13 @@ type LakeSeason { grouping: read Grouping, none_caught: List<Part> }
 fn LakeSeason.new(grouping: Grouping) -> LakeSeason {
   claim identical(result.grouping, grouping)
 
-  kept = results.parts_of(grouping.groups, :fish(Target { fate: :kept, species: none }))
-  none_caught = kept.map(part => Part { ..part, estimate: part.estimate.zeroed() })
+  caught = results.parts_of(grouping.groups, :fish(any_fish))
+  none_caught = caught.map(part => Part { ..part, estimate: part.estimate.zeroed() })
   LakeSeason { grouping, none_caught }
 }
 
 spec fn are_zeros(parts: [Part], groups: [Group]) -> Bool {
-  are_shares(parts, groups, :fish(Target { fate: :kept, species: none })) and every part in parts {
+  (every target: Target { are_shares(parts, groups, :fish(target)) }) and every part in parts {
     if part.estimate.value() is some(value) { identical(value, 0.0) }
   }
 }

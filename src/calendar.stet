@@ -23,6 +23,12 @@ pub fn StratumKey.label(self) -> Text { "{@month} {@day_type.name}s" }
 // Includes both its first day and its last.
 pub data Season { first_day: Date, last_day: Date, holidays: Set<Date> }
 
+pub fn Season.has(self, date: Date) -> Bool {
+  claim result == is_in_season(self, date)
+
+  @first_day <= date <= @last_day
+}
+
 pub fn Season.touches_year(self, year: Int) -> Bool { @first_day.year <= year <= @last_day.year }
 
 pub fn Season.stratum_of(self, date: Date) -> StratumKey {

@@ -1,9 +1,10 @@
 // Says where a lake's samples were too thin: in sentences for the text report, and by kind for the
 // CSV.
+import ./estimate { is_too_small_to_show }
 import ./expansion
 import ./groups { Group }
 import ./merging { Grouping }
-import ./rates { Target }
+import ./rates { any_fish }
 
 // The CSV shows these names, in this order.
 pub table Kind      | is_only_about_catch: Bool {
@@ -22,9 +23,6 @@ pub data Caveat { kind: Kind, sentence: Text }
 
 fn Caveat.new(kind: Kind, take sentence: Text) -> Caveat { Caveat { kind, sentence } }
 
-// The text report shows a standard error below this as 0.0.
-pub const smallest_visible_error = 0.05
-
 pub fn for_lake(grouping: Grouping) -> List<Text> {
   var lines = List<Text>()
   for group in grouping.groups {
@@ -39,9 +37,8 @@ pub fn for_group(group: Group) -> List<Caveat> {
     return [Caveat(:not_sampled, "unestimated, since no day was sampled. The totals leave it out.")]
   }
 
-  // Which estimates exist, and which have errors, is the same for every species and fate.
   hours = expansion.hours_fished(group)
-  fish = expansion.fish_caught(group, Target { fate: :kept, species: none })
+  fish = expansion.fish_caught(group, any_fish)
   var caveats = List<Caveat>()
   if group.is_merged() {
     caveats.push(
@@ -56,7 +53,7 @@ pub fn for_group(group: Group) -> List<Caveat> {
     caveats.push(Caveat(:one_day, "only one day was sampled, so its error is unknown."))
   }
 
-  if hours is :measured(found) and found.variance.sqrt() < smallest_visible_error {
+  if hours is :measured(found) and is_too_small_to_show(found.variance.sqrt()) {
     caveats.push(
       Caveat(:same_hours, "its sampled days gave the same hours, so its error is understated.")
     )

@@ -13,6 +13,9 @@ pub fn Estimate.value(self) -> F64? {
   }
 }
 
+// Whether the text report shows it as 0.0. Both reports warn of such an error.
+pub fn is_too_small_to_show(standard_error: F64) -> Bool { standard_error < 0.05 }
+
 // What the same days would have given if each had found nothing.
 pub fn Estimate.zeroed(self) -> Estimate {
   match self {
@@ -64,8 +67,8 @@ fn degrees_for(weights: [F64]) -> Size {
 }
 
 // The nudge keeps a whole number that came out a hair low from being rounded down.
-pub fn round_down(days: F64) -> Int {
-  (days + 1e-9).floor().to_int() else panic("it's at most the number of days")
+pub fn round_down(value: F64) -> Int {
+  (value + 1e-9).floor().to_int() else panic("it fits in an Int")
 }
 
 // Adds up the squared distances from the mean. Subtracting the first value makes that exactly zero

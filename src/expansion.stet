@@ -2,7 +2,7 @@
 // whole group.
 import ./estimate { Estimate, Weighted, jackknife, mean, weighted_mean }
 import ./groups { Group, SampledDay }
-import ./rates { Tally, Target, effort_of }
+import ./rates { Tally, Target, any_fish, effort_of }
 import ./shifts
 import ./survey { WorkedShift }
 
@@ -115,7 +115,7 @@ data DayCatch {
 const hours_for_own_rate = 1.0
 
 pub fn borrows_rate(worked: WorkedShift) -> Bool {
-  interviews = rates.tally(worked.interviews.values(), Target { fate: :kept, species: none })
+  interviews = rates.tally(worked.interviews.values(), any_fish)
   shift_hours(worked) > 0.0 and interviews.hours() < hours_for_own_rate
 }
 

@@ -158,9 +158,7 @@ fn warnings(quantity: Quantity, sum: Total, kinds: [Kind]) -> List<Text> {
   var words: List<Text> = Kind.all
     .filter(kind => kinds.has(kind) and (quantity is :fish(_) or not kind.is_only_about_catch))
     .map(kind => "{kind.name}")
-  if sum.error is :measured(error, _) and error < caveats.smallest_visible_error {
-    words.push("zero_error")
-  }
+  if sum.has_zero_error() { words.push("zero_error") }
 
   words
 }

@@ -185,7 +185,7 @@ fn Intake.check_probabilities(self) {
 
 fn Intake.stratum_on(self, lake_name: Str, date: Date) -> edit Stratum fails Refusal {
   edit lake = @lake_named(lake_name)
-  if not (lake.season.first_day <= date <= lake.season.last_day) {
+  if not lake.season.has(date) {
     fail Refusal { reason: "{date} is outside the season at {lake.name}" }
   }
 

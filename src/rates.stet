@@ -6,6 +6,10 @@ pub type Fate = kept | released
 // The fish that a figure is about. With no species, it's all of them.
 pub data Target { fate: Fate, species: Text? }
 
+// For questions whose answer is the same for every fate and species: how much fishing time the
+// interviews give, and whether a group's catch has an estimate and an error.
+pub const any_fish = Target { fate: :kept, species: none }
+
 // Fish and the fishing time that caught them, with each interview scaled by the same weight in
 // both. `effort` is in the units of Hours, and is exact.
 pub data Tally { fish: F64 = 0.0, effort: i128 = 0 }

@@ -31,7 +31,7 @@ pub fn all_lakes_text(lakes: [Lake], merges_thin: Bool = false) -> Text {
   groupings = lakes.map(lake => Grouping(lake, merges_thin))
   totals = all_lakes.totals(groupings)
   var shown = "\n" + totals_table(:all_lakes(groupings), totals)
-  if totals.any(((_, sum)) => has_zero_error(sum)) { shown.add("\n* {zero_error_note}\n") }
+  if totals.any(((_, sum)) => sum.has_zero_error()) { shown.add("\n* {zero_error_note}\n") }
   shown
 }
 
@@ -64,20 +64,15 @@ fn sections(grouping: Grouping, shows_groups: Bool) -> List<Text> {
 }
 
 fn shows_zero_error(figure: Figure, shows_groups: Bool) -> Bool {
-  has_zero_error(figure.season)
-    or (shows_groups and figure.by_group.any(sum => has_zero_error(sum)))
-}
-
-fn has_zero_error(sum: Total) -> Bool {
-  sum.error is :measured(error, _) and number(error) == "0.0"
+  figure.season.has_zero_error()
+    or (shows_groups and figure.by_group.any(sum => sum.has_zero_error()))
 }
 
 fn heading(grouping: Grouping) -> Text {
   lake = grouping.lake
   season = lake.season
   days = grouping.groups.sum(group => group.dates.size)
-  holidays =
-    season.holidays.keys().filter(date => season.first_day <= date <= season.last_day).sorted()
+  holidays = season.holidays.keys().filter(date => season.has(date)).sorted()
   holiday_list = if holidays.is_empty() {
     "none"
   } else {

@@ -40,6 +40,12 @@ test "the summary warns of an error of zero only if it shows one" {
   expect text([lake], shows_groups: true).contains(zero_error_note)
 }
 
+test "an error is taken for zero just when it's shown as 0.0, even a hair from 0.05" {
+  error = F64.from_bits(u64(Int(0.05.bits()) + each(-2..3)))
+  sum = Total { days: 2, days_covered: 2, value: 1.0, error: :measured(error, 12.706 * error) }
+  expect sum.has_zero_error() == (total_row(:hours, sum)[2] == "0.0")
+}
+
 // The cells of each row of the table that has this title.
 fn table_in(report: Str, title: Str) -> List<List<Text>> {
   block = report.split_text("\n\n").first_where(part => part.starts_with("{title}  "))

@@ -1,5 +1,5 @@
 // Adds up the groups' estimates, and keeps track of what they leave out.
-import ./estimate { Estimate, Measured, round_down }
+import ./estimate { Estimate, Measured, is_too_small_to_show, round_down }
 
 // One group's share of a total.
 pub data Part { days: Size, estimate: Estimate }
@@ -11,6 +11,10 @@ pub type Uncertainty =
   | unknown
   | at_least(standard_error: F64)  // leaves out the groups whose error is unknown
   | measured(standard_error: F64, margin: F64)
+
+pub fn Total.has_zero_error(self) -> Bool {
+  @error is :measured(error, _) and is_too_small_to_show(error)
+}
 
 // A lower bound below this would be printed as zero.
 const smallest_lower_bound = 0.1
