@@ -1,6 +1,7 @@
 // Reads a CSV file a row at a time, and gathers all of its mistakes so that they can be mended at
 // once.
 import csv
+import ./stray_quotes
 
 // Why a row can't be used.
 pub data Refusal { reason: Text }
@@ -17,7 +18,12 @@ pub fn each_row<T: csv.Csv + Owned>(
 ) {
   columns = csv.column_names<T>()
   required = columns.filter(column => not optional_columns.has(column))
-  plain = with_plain_header(file_name, text, columns, required.size)
+  header = read_header(text) catch e { fail Mistakes { messages: [malformed(file_name, e)] } }
+  if stray_quotes.in_header(header.cells, text, required.size) {
+    fail Mistakes { messages: [stray_quote(file_name, header.line)] }
+  }
+
+  plain = replace_header(text, header, plain_names(header, columns))
   var reader = csv.named_reader(plain, ',') catch e {
     fail Mistakes { messages: [malformed(file_name, e)] }
   }
@@ -36,7 +42,7 @@ pub fn each_row<T: csv.Csv + Owned>(
 
     if not has_row { break }
     if reader.row.all(cell => cell.is_blank()) { continue }  // Spreadsheets leave such rows.
-    if hides_rows(reader.row, reader.names.size) {
+    if stray_quotes.in_row(reader.row, reader.names.size) {
       messages.push(stray_quote(file_name, reader.line))
       continue
     }
@@ -54,51 +60,39 @@ pub fn each_row<T: csv.Csv + Owned>(
   if not messages.is_empty() { fail Mistakes { messages } }
 }
 
-// Puts the names of `columns` in lower case, and numbers the other columns, since a csv.Reader lets
-// no two share a name. Every row stays on its line.
-fn with_plain_header(file_name: Str, text: Str, columns: [Text], required_columns: Int) -> Text {
-  var reader = csv.reader(text, ',')
-  has_header = reader.next() catch e { fail Mistakes { messages: [malformed(file_name, e)] } }
-  if not has_header { return "" }
-  if hides_rows(reader.row, sure_width(text, reader.row, required_columns)) {
-    fail Mistakes { messages: [stray_quote(file_name, reader.line)] }
-  }
+// A file's first row as it was typed, and the line on which it starts. A blank file's has no cells.
+data Header { cells: List<Text> = [], line: Int = 1 }
 
-  var names = reader.row.map(cell => cell.trim().lower_ascii())
+fn read_header(text: Str) -> Header {
+  var reader = csv.reader(text, ',')
+  if reader.next() { Header { cells: reader.row, line: reader.line } } else { Header {} }
+}
+
+// Puts the names of `columns` in lower case, and numbers the other columns, since a csv.Reader lets
+// no two share a name. So `Date,notes,notes` becomes `date,1,2`.
+fn plain_names(header: Header, columns: [Text]) -> List<Text> {
+  var names = header.cells.map(cell => cell.trim().lower_ascii())
   for position, edit name in names {
     if not columns.has(name) { name = "{position}" }
   }
 
-  header_lines = 1 + reader.row.sum(cell => cell.count("\n"))
-  var rows = text
-  for _ in 1..reader.line + header_lines { rows = rows.cut('\n').1 else "" }
-  "\n".repeat(reader.line - 1) + names.join(",") + "\n".repeat(header_lines) + rows
+  names
 }
 
-// Two quotes that were typed on different lines, such as ditto marks, make one valid row of all
-// that's between them. It still has the commas of the rows that it took in, inside quotes or out.
-fn hides_rows(cells: [Text], row_width: Int) -> Bool {
-  cells.any(cell => has_line_break(cell)) and cells.join(",").count(",") >= 2 * (row_width - 1)
+// A csv.Reader takes its names only from its text. Blank lines pad the new header, so that every
+// row keeps its line number.
+fn replace_header(text: Str, header: Header, names: [Text]) -> Text {
+  lines_above = header.line - 1
+  own_lines = 1 + header.cells.sum(cell => cell.count("\n"))
+  rows = skip_lines(text, lines_above + own_lines)
+  "\n".repeat(lines_above) + names.join(",") + "\n".repeat(own_lines) + rows
 }
 
-// How many cells a whole row is sure to have. A quote in the header that closes in an earlier
-// column of a row makes the header look wider than it is. So unless a row of one line bears it out,
-// this counts only the cells up to that quote, or the required ones and one to hold it.
-fn sure_width(text: Str, header: [Text], required_columns: Int) -> Int {
-  before_quote = header.find_where(cell => has_line_break(cell)) else return header.size
-  var reader = csv.reader(text, ',')
-  loop {
-    has_row = reader.next() catch _ { break }  // `each_row` reports a row that isn't valid CSV.
-    if not has_row { break }
-    if reader.row.size == header.size and not reader.row.any(cell => has_line_break(cell)) {
-      return header.size
-    }
-  }
-
-  min(header.size, max(before_quote, required_columns) + 1)
+fn skip_lines(text: Str, count: Int) -> Str {
+  var rest = text
+  for _ in 0..count { rest = rest.cut('\n').1 else "" }
+  rest
 }
-
-fn has_line_break(cell: Str) -> Bool { cell.has('\n') or cell.has('\r') }
 
 fn stray_quote(file_name: Str, line: Int) -> Text {
   "{file_name}:{line}: a quote takes in the rows below it, up to the next quote"
