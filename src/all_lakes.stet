@@ -4,36 +4,36 @@ import ./expansion { has_catch_data }
 import ./groups { Group }
 import ./merging { Grouping }
 import ./rates { Fate, Target, any_fish }
-import ./results { Quantity, are_shares }
+import ./results { LakeResults, Quantity, are_shares }
 import ./survey { Lake }
 import ./total { Part, Total }
 
 // Has a season's rows, for every species that any lake lists. Each is a total of all the lakes'
 // groups, since its margin needs their degrees of freedom.
-pub fn totals(groupings: [Grouping]) -> List<(Quantity, Total)> {
+pub fn totals(lakes: [LakeResults]) -> List<(Quantity, Total)> {
   // No lake's species is missing.
   spec listed = result.map(found => found.0)
   claim listed.has(:hours)
-  claim every grouping in groupings {
+  claim every lake in lakes {
     every fate: Fate {
-      results.lists_catch(listed, fate, grouping.lake.species.keys())
+      results.lists_catch(listed, fate, lake.grouping.lake.species.keys())
     }
   }
 
-  claim every (quantity, sum) in result { adds_each_lake_once(sum, groupings, quantity) }
+  claim every (quantity, sum) in result { adds_each_lake_once(sum, lakes, quantity) }
   claim every (quantity, sum) in result {
-    results.is_honest_under(:all_lakes(groupings), sum, quantity)
+    results.is_honest_under(:all_lakes(lakes), sum, quantity)
   }
 
   var species = Set<Text>(), seasons = List<LakeSeason>()
-  for done, grouping in groupings {
-    invariant identical(seasons.map(season => season.grouping), groupings[..done])
-    invariant every earlier in groupings[..done] {
-      every name in earlier.lake.species.keys() { species.has(name) }
+  for done, lake in lakes {
+    invariant identical(seasons.map(season => season.results), lakes[..done])
+    invariant every earlier in lakes[..done] {
+      every name in earlier.grouping.lake.species.keys() { species.has(name) }
     }
 
-    species.add_all(grouping.lake.species)
-    seasons.push(LakeSeason(grouping))
+    species.add_all(lake.grouping.lake.species)
+    seasons.push(LakeSeason(lake))
   }
 
   quantities = results.quantities_for(species)
@@ -43,37 +43,37 @@ pub fn totals(groupings: [Grouping]) -> List<(Quantity, Total)> {
 
   found = quantities.map(quantity => (quantity, total_of(seasons, quantity)))
   prove found.map(one => one.0) == quantities
-  prove identical(seasons.map(season => season.grouping), groupings)
+  prove identical(seasons.map(season => season.results), lakes)
   found
 }
 
 fn total_of(seasons: [LakeSeason], quantity: Quantity) -> Total {
-  spec groupings = seasons.map(season => season.grouping)
-  claim adds_each_lake_once(result, groupings, quantity)
-  claim results.is_honest_under(:all_lakes(groupings), result, quantity)
+  spec lakes = seasons.map(season => season.results)
+  claim adds_each_lake_once(result, lakes, quantity)
+  claim results.is_honest_under(:all_lakes(lakes), result, quantity)
 
   var parts = List<Part>()
   for done, season in seasons {
-    invariant are_shares(parts, groupings[..done].flat_map(grouping => grouping.groups), quantity)
+    invariant are_shares(parts, lakes[..done].flat_map(lake => lake.grouping.groups), quantity)
     invariant parts.sum(part => part.days)
-      == groupings[..done].sum(grouping => season_length(grouping.lake.season))
+      == lakes[..done].sum(lake => season_length(lake.grouping.lake.season))
     invariant identical(
       parts.filter_map(part => part.estimate.value()),
-      groupings[..done].flat_map(grouping => estimates_at(grouping, quantity)),
+      lakes[..done].flat_map(lake => estimates_at(lake.grouping, quantity)),
     )
 
     parts.append(season.parts(quantity))
   }
 
   sum = total.add_up(parts)
-  proof results.shares_add_up(parts, groupings.flat_map(grouping => grouping.groups), quantity, sum)
+  proof results.shares_add_up(parts, lakes.flat_map(lake => lake.grouping.groups), quantity, sum)
   sum
 }
 
-spec fn adds_each_lake_once(sum: Total, groupings: [Grouping], quantity: Quantity) -> Bool {
-  sum.days == groupings.sum(grouping => season_length(grouping.lake.season))
+spec fn adds_each_lake_once(sum: Total, lakes: [LakeResults], quantity: Quantity) -> Bool {
+  sum.days == lakes.sum(lake => season_length(lake.grouping.lake.season))
     and if sum.value is some(value) {
-      identical(value, groupings.flat_map(grouping => estimates_at(grouping, quantity)).sum())
+      identical(value, lakes.flat_map(lake => estimates_at(lake.grouping, quantity)).sum())
     }
 }
 
@@ -93,15 +93,26 @@ spec fn share_of(lake: Lake, group: Group, quantity: Quantity) -> F64? {
 
 // A lake adds zero to a species that it doesn't list, but has the same gaps there as in the rest of
 // its catch. `none_caught` is worked out once, since there may be many such species.
-type LakeSeason { grouping: read Grouping, none_caught: List<Part> }
-  claim are_zeros(@none_caught, @grouping.groups)
+type LakeSeason { results: read LakeResults, none_caught: List<Part> }
+  claim are_zeros(@none_caught, @results.grouping.groups)
 
-fn LakeSeason.new(grouping: Grouping) -> LakeSeason {
-  claim identical(result.grouping, grouping)
+fn LakeSeason.new(lake: LakeResults) -> LakeSeason {
+  claim identical(result.results, lake)
 
-  caught = results.parts_of(grouping.groups, :fish(any_fish))
+  caught = parts_at(lake, :fish(any_fish))
   none_caught = caught.map(part => Part { ..part, estimate: part.estimate.zeroed() })
-  LakeSeason { grouping, none_caught }
+  LakeSeason { results: lake, none_caught }
+}
+
+fn parts_at(lake: LakeResults, quantity: Quantity) -> List<Part> {
+  claim are_shares(result, lake.grouping.groups, quantity)
+  claim every at, group in lake.grouping.groups {
+    identical(result[at].estimate, results.estimate_of(group, quantity))
+  }
+
+  figure = lake.figures.first_where(found => found.quantity == quantity)
+    else panic("a lake has every figure but those of species that it doesn't list")
+  figure.parts
 }
 
 spec fn are_zeros(parts: [Part], groups: [Group]) -> Bool {
@@ -111,20 +122,20 @@ spec fn are_zeros(parts: [Part], groups: [Group]) -> Bool {
 }
 
 fn LakeSeason.parts(self, quantity: Quantity) -> List<Part> {
-  claim are_shares(result, @grouping.groups, quantity)
-  claim result.sum(part => part.days) == season_length(@grouping.lake.season)
+  claim are_shares(result, @results.grouping.groups, quantity)
+  claim result.sum(part => part.days) == season_length(@results.grouping.lake.season)
   claim identical(
     result.filter_map(part => part.estimate.value()),
-    estimates_at(@grouping, quantity),
+    estimates_at(@results.grouping, quantity),
   )
 
-  parts = if is_unlisted(quantity, @grouping.lake) {
+  parts = if is_unlisted(quantity, @results.grouping.lake) {
     @none_caught
   } else {
-    results.parts_of(@grouping.groups, quantity)
+    parts_at(@results, quantity)
   }
 
-  proof same_estimates(parts, @grouping.lake, @grouping.groups, quantity)
+  proof same_estimates(parts, @results.grouping.lake, @results.grouping.groups, quantity)
   parts
 }
 

@@ -4,7 +4,7 @@ import ./intake
 import ./model { agrees }
 
 fn totals_of(lakes: [Lake], merges_thin: Bool = false) -> List<(Quantity, Total)> {
-  totals(lakes.map(lake => Grouping(lake, merges_thin)))
+  totals(results.for_lakes(lakes, merges_thin))
 }
 
 fn seasons_of(lake: Lake, merges_thin: Bool) -> List<(Quantity, Total)> {

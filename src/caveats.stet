@@ -3,7 +3,6 @@
 import ./estimate { is_too_small_to_show }
 import ./expansion
 import ./groups { Group }
-import ./merging { Grouping }
 import ./rates { any_fish }
 
 // The CSV shows these names, in this order.
@@ -22,15 +21,6 @@ pub table Kind      | is_only_about_catch: Bool {
 pub data Caveat { kind: Kind, sentence: Text }
 
 fn Caveat.new(kind: Kind, take sentence: Text) -> Caveat { Caveat { kind, sentence } }
-
-pub fn for_lake(grouping: Grouping) -> List<Text> {
-  var lines = List<Text>()
-  for group in grouping.groups {
-    for caveat in for_group(group) { lines.push("{group.label()}: {caveat.sentence}") }
-  }
-
-  lines
-}
 
 pub fn for_group(group: Group) -> List<Caveat> {
   if group.sampled_days.is_empty() {

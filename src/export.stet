@@ -1,11 +1,9 @@
 // Writes every figure as CSV, for a spreadsheet. What isn't known is left blank, never 0.
 import csv
 import ./all_lakes
-import ./caveats { Kind }
+import ./caveats { Caveat, Kind }
 import ./groups { Group }
-import ./merging { Grouping }
-import ./results { Quantity, Scope }
-import ./survey { Lake }
+import ./results { LakeResults, Quantity, Scope }
 import ./total { Total }
 
 const header: List<Text> = [
@@ -13,9 +11,12 @@ const header: List<Text> = [
   "standard_error", "margin_95", "standard_error_at_least", "days", "days_covered", "notes",
 ]
 
-pub fn to_csv(lakes: [Lake], merges_thin: Bool = false) -> Text {
-  claim before Grouping.new(_, merges) { merges == merges_thin }
+pub fn render(lakes: [LakeResults], adds_all_lakes: Bool) -> Text {
+  shown = for_each_lake(lakes)
+  if adds_all_lakes { shown + for_all_lakes(lakes) } else { shown }
+}
 
+pub fn for_each_lake(lakes: [LakeResults]) -> Text {
   // Every row but the header shows a total that keeps the rules, for the groups that it names.
   claim before csv.Writer.write_row(_, cells) { cells == header or last row returned cells }
   claim before row(scope, quantity, sum, _) { results.is_honest_under(scope, sum, quantity) }
@@ -28,27 +29,15 @@ pub fn to_csv(lakes: [Lake], merges_thin: Bool = false) -> Text {
   var writer = new_writer()
   writer.write_row(header)
   for lake in lakes {
-    grouping = Grouping(lake, merges_thin)
-    figures = results.figures(grouping)
-    group_kinds = grouping.groups.map(group => kinds_of(group))
-    season_kinds = kinds_in(group_kinds)
-    spec groups = grouping.groups
-    prove every kind: Kind {
-      every at, group in groups { group_kinds[at].has(kind) == is_noted(group, kind) }
+    season_kinds = kinds_at(lake)
+    for (quantity, sum) in lake.season_totals() {
+      writer.write_row(row(:season(lake.grouping), quantity, sum, season_kinds))
     }
 
-    prove every kind: Kind {
-      season_kinds.has(kind) == is_noted_under(:season(grouping), kind)
-    }
-
-    for figure in figures {
-      writer.write_row(row(:season(grouping), figure.quantity, figure.season, season_kinds))
-    }
-
-    for position, group in grouping.groups {
-      for figure in figures {
-        sum = figure.by_group[position]
-        writer.write_row(row(:group(grouping, group), figure.quantity, sum, group_kinds[position]))
+    for position, group in lake.grouping.groups {
+      kinds = kinds_of(lake.caveats[position])
+      for (quantity, sum) in lake.group_totals(position) {
+        writer.write_row(row(:group(lake.grouping, group), quantity, sum, kinds))
       }
     }
   }
@@ -56,11 +45,10 @@ pub fn to_csv(lakes: [Lake], merges_thin: Bool = false) -> Text {
   writer.take_text()
 }
 
-// These follow the rows of `to_csv`, under its header.
-pub fn all_lakes_rows(lakes: [Lake], merges_thin: Bool = false) -> Text {
-  // Each row shows a total of every lake, once each, and grouped as was asked.
-  claim before Grouping.new(_, merges) { merges == merges_thin }
-  claim before all_lakes.totals(added) { identical(added.map(grouping => grouping.lake), lakes) }
+// These follow the rows of `for_each_lake`, under its header.
+pub fn for_all_lakes(lakes: [LakeResults]) -> Text {
+  // Each row shows a total of every lake, once each.
+  claim before all_lakes.totals(added) { identical(added, lakes) }
   claim before csv.Writer.write_row(_, cells) { last row returned cells }
   claim before row(scope, quantity, sum, _) {
     scope is :all_lakes(added) and any all_lakes.totals(summed) returned found {
@@ -73,18 +61,10 @@ pub fn all_lakes_rows(lakes: [Lake], merges_thin: Bool = false) -> Text {
     every kind: Kind { given.has(kind) == is_noted_under(scope, kind) }
   }
 
-  groupings = lakes.map(lake => Grouping(lake, merges_thin))
-  lake_kinds = groupings.map(grouping => kinds_in(grouping.groups.map(group => kinds_of(group))))
-  kinds = kinds_in(lake_kinds)
-  prove every kind: Kind {
-    every at, grouping in groupings {
-      lake_kinds[at].has(kind) == is_noted_under(:season(grouping), kind)
-    }
-  }
-
+  kinds = kinds_in(lakes.map(lake => kinds_at(lake)))
   var writer = new_writer()
-  for (quantity, sum) in all_lakes.totals(groupings) {
-    writer.write_row(row(:all_lakes(groupings), quantity, sum, kinds))
+  for (quantity, sum) in all_lakes.totals(lakes) {
+    writer.write_row(row(:all_lakes(lakes), quantity, sum, kinds))
   }
 
   writer.take_text()
@@ -92,10 +72,18 @@ pub fn all_lakes_rows(lakes: [Lake], merges_thin: Bool = false) -> Text {
 
 fn new_writer() -> csv.Writer { csv.Writer.for_people(',', line_ending: :lf) }
 
-fn kinds_of(group: Group) -> List<Kind> {
-  claim every kind: Kind { result.has(kind) == is_noted(group, kind) }
+fn kinds_at(lake: LakeResults) -> List<Kind> {
+  claim every kind: Kind {
+    result.has(kind) == is_noted_under(:season(lake.grouping), kind)
+  }
 
-  caveats.for_group(group).map(caveat => caveat.kind)
+  kinds_in(lake.caveats.map(given => kinds_of(given)))
+}
+
+fn kinds_of(given: [Caveat]) -> List<Kind> {
+  claim every kind: Kind { result.has(kind) == given.any(caveat => caveat.kind == kind) }
+
+  given.map(caveat => caveat.kind)
 }
 
 // The kinds that are in any of the lists.
@@ -110,8 +98,8 @@ spec fn is_noted_under(scope: Scope, kind: Kind) -> Bool {
   match scope {
     :group(_, group) => is_noted(group, kind)
     :season(grouping) => grouping.groups.any(group => is_noted(group, kind))
-    :all_lakes(groupings) => any grouping in groupings {
-      grouping.groups.any(group => is_noted(group, kind))
+    :all_lakes(lakes) => any lake in lakes {
+      lake.grouping.groups.any(group => is_noted(group, kind))
     }
   }
 }

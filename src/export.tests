@@ -1,15 +1,21 @@
 import ./draws
 import ./fixtures { june_lake }
 import ./intake
+import ./merging { Grouping }
 import ./model { Answer, agrees }
 import ./report
+import ./survey { Lake }
+
+fn csv_of(lakes: [Lake], merges_thin: Bool = false) -> Text {
+  for_each_lake(results.for_lakes(lakes, merges_thin))
+}
 
 test "what isn't known is blank" {
   lake = june_lake(
     ["06-01,AM,07:00,3", "06-02,PM,15:00,3", "06-06,AM,07:00,1"],
     ["06-06,AM,a,1,2,finished"],
   )
-  expect to_csv([lake]).lines()[1..] == [
+  expect csv_of([lake]).lines()[1..] == [
     "Mirror,season,,,hours,,complete,1664.00,,,704.00,30,30,one_day",
     "Mirror,season,,,kept,,partial,0.00,,,,30,8,one_day no_interviews",
     "Mirror,season,,,released,,partial,0.00,,,,30,8,one_day no_interviews",
@@ -38,7 +44,7 @@ test "a warning that two shifts give is listed once" {
 test "a name can't run as a formula" {
   var lake = june_lake([])
   lake.name = "=1+1"
-  expect csv.rows(to_csv([lake]), ',')[1][0] == "'=1+1"
+  expect csv.rows(csv_of([lake]), ',')[1][0] == "'=1+1"
 }
 
 fn number_in(cell: Str) -> F64? {
@@ -83,7 +89,7 @@ test "every row matches the model" (seed: u32) {
     }
   }
 
-  lines = to_csv(intake.read_survey(survey.files()), merges_thin).lines().map(line => "{line}")
+  lines = csv_of(intake.read_survey(survey.files()), merges_thin).lines().map(line => "{line}")
   expect lines[0]
     == "lake,level,month,day_type,measure,species,status,estimate,"
       + "standard_error,margin_95,standard_error_at_least,days,days_covered,notes"
@@ -98,7 +104,7 @@ test "every row for all lakes matches the model" (seed: u32) {
     (",all_lakes,,,{measure.name},{measure.species}", model.answer(groups, measure))
   })
 
-  rows = all_lakes_rows(intake.read_survey(survey.files()), merges_thin)
+  rows = for_all_lakes(results.for_lakes(intake.read_survey(survey.files()), merges_thin))
   expect_rows(rows.lines().map(line => "{line}"), expected)
 }
 
@@ -117,7 +123,8 @@ table Word          | phrase: Str                         | is_on_hours: Bool {
 
 // Each note that the text report gives a group, as the group's label and the note's word.
 fn notes_in_text(lake: Lake, merges_thin: Bool) -> List<(Text, Word)> {
-  report.text([lake], shows_groups: true, merges_thin: merges_thin).lines().filter_map(line => {
+  text = report.for_each_lake(results.for_lakes([lake], merges_thin), shows_groups: true)
+  text.lines().filter_map(line => {
     (label, note) = (try line.strip_prefix("* ")).cut(':')
     wording = try note
     word = Word.all.first_where(known => wording.contains(known.phrase))
@@ -131,7 +138,7 @@ test "each row has just the warnings that the text report gives its groups" (see
   survey = draws.survey(seed, is_long: merges_thin)
   for lake in intake.read_survey(survey.files()) {
     given = notes_in_text(lake, merges_thin)
-    for cells in csv.rows(to_csv([lake], merges_thin), ',')[1..] {
+    for cells in csv.rows(csv_of([lake], merges_thin), ',')[1..] {
       is_season = cells[1] == "season"
       expected = Word.all
         .filter(word => word.is_on_hours or cells[4] != "hours")
@@ -150,7 +157,7 @@ test "a row for all lakes has just the warnings that the text report gives any l
   merges_thin = each(false, true)
   lakes = intake.read_survey(draws.chain(seed, is_long: merges_thin).files())
   given = lakes.flat_map(lake => notes_in_text(lake, merges_thin)).map(((_, word)) => word)
-  for cells in csv.rows(all_lakes_rows(lakes, merges_thin), ',') {
+  for cells in csv.rows(for_all_lakes(results.for_lakes(lakes, merges_thin)), ',') {
     expected =
       Word.all.filter(word => given.has(word) and (word.is_on_hours or cells[4] != "hours"))
     expect cells.size == 14
@@ -163,7 +170,7 @@ test "no error is shown as zero without a warning" (seed: u32) {
   merges_thin = each(false, true)
   survey = draws.survey(seed, is_long: merges_thin)
   lakes = intake.read_survey(survey.files())
-  for cells in csv.rows(to_csv(lakes, merges_thin) + all_lakes_rows(lakes, merges_thin), ',') {
+  for cells in csv.rows(render(results.for_lakes(lakes, merges_thin), adds_all_lakes: true), ',') {
     if cells[8..11].has("0.00") { expect cells[13].ends_with("zero_error") }
   }
 }

@@ -1,6 +1,8 @@
 // Builds small surveys for tests, and checks their estimates.
 import ./estimate { Estimate }
+import ./export
 import ./intake { Files }
+import ./results
 import ./survey { Lake }
 
 pub const lakes_header = "lake,first_day,last_day\n"
@@ -63,6 +65,10 @@ pub const small_survey = Sketch {
   counts: ["06-01,Day,09:00,2", "06-02,Day,09:00,4"],
   interviews: ["06-01,Day,1,1,2,finished", "06-02,Day,1,1,2,finished"],
   catches: ["06-01,1,Bass,1,0"],
+}
+
+pub fn csv_report(files: Files) -> Text {
+  export.for_each_lake(results.for_lakes(intake.read_survey(files)))
 }
 
 pub fn expect_estimate(found: Estimate, value: F64, standard_error: F64, degrees_of_freedom: Int) {

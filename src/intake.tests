@@ -1,7 +1,8 @@
 import random
 import ./draws
-import ./export
-import ./fixtures { catches_header, counts_header, interviews_header, lakes_header, shifts_header }
+import ./fixtures {
+  catches_header, counts_header, csv_report, interviews_header, lakes_header, shifts_header,
+}
 import ./merging { Grouping }
 
 // These tests are about the files' own text, so they write out whole rows in place of a Sketch.
@@ -65,8 +66,7 @@ test "any of the optional columns of shifts.csv may be left out" {
   optional = each("", "lake,") + each("", "month,") + each("", "day_type,")
   blanks = ",".repeat(optional.count(","))
   rows = optional + valid.shifts.lines().join("\n{blanks}")
-  expect export.to_csv(read_survey(Files { ..interviewed, shifts: rows }))
-    == export.to_csv(read_survey(interviewed))
+  expect csv_report(Files { ..interviewed, shifts: rows }) == csv_report(interviewed)
 }
 
 test "every mistake in shifts.csv is named" {
@@ -141,8 +141,7 @@ test "every lake's probabilities must add up to between 0.99 and 1.01" {
 test "shifts and holidays outside the season are allowed, and change nothing" {
   rows = shifts_header + ",,,AM,06:00,14:00,0.4\n,,,PM,14:00,22:00,0.6\n,7,,Day,06:00,22:00,1\n"
   holidays = "date\n2026-05-25\n2026-07-03\n2026-07-03\n"
-  expect export.to_csv(read_survey(Files { ..interviewed, shifts: rows, holidays }))
-    == export.to_csv(read_survey(interviewed))
+  expect csv_report(Files { ..interviewed, shifts: rows, holidays }) == csv_report(interviewed)
 }
 
 const wrong_years = "holidays.csv: none of its dates is in the year of any lake's season"
@@ -279,7 +278,7 @@ test "names match whatever their case, in every file" {
     catches: catches_header + "étang,2026-06-01,aB,Doré,3,0\n",
   }
 
-  expect export.to_csv(read_survey(files)).contains("Étang,season,,,kept,Doré,partial,1056.00,")
+  expect csv_report(files).contains("Étang,season,,,kept,Doré,partial,1056.00,")
   interviews = files.interviews + "Étang,2026-06-01,Journée,AB,1,2,finished\n"
   expect mistakes(Files { ..files, interviews })
     == ["interviews.csv:3: Étang already has an interview AB on 2026-06-01"]
@@ -296,8 +295,7 @@ test "no capital letter in shifts, counts or interviews changes the report" (see
   shifts = in_any_case(files.shifts, edit rng)
   counts = in_any_case(files.counts, edit rng)
   interviews = in_any_case(files.interviews, edit rng)
-  expect export.to_csv(read_survey(Files { ..files, shifts, counts, interviews }))
-    == export.to_csv(read_survey(files))
+  expect csv_report(Files { ..files, shifts, counts, interviews }) == csv_report(files)
 }
 
 test "hours are rounded to four places" {
@@ -403,10 +401,10 @@ test "a damaged file is refused with a reason, or gives a report" (
   edit damaged = files.sheet(name)
   damaged = bytes.utf8_lossy()
 
-  lakes = read_survey(files) catch e {
+  report = csv_report(files) catch e {
     expect not e.messages.is_empty()
     return
   }
 
-  expect not export.to_csv(lakes).contains("NaN")
+  expect not report.contains("NaN")
 }

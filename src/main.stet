@@ -7,6 +7,7 @@ import system
 import ./export
 import ./intake
 import ./report
+import ./results
 import ./survey { Lake }
 
 // Estimates each lake's hours fished and catch for a season, from angler counts and interviews.
@@ -43,17 +44,18 @@ fn read_if_present(folder: Path, name: Str) -> Text? {
 
 // `--all-lakes` has no say in the first part, and only adds the second.
 spec fn is_report(out: [u8], lakes: [Lake], asked: Options) -> Bool {
+  found = results.for_lakes(lakes, asked.merge_thin)
   each_lake = if asked.format == :csv {
-    export.to_csv(lakes, asked.merge_thin)
+    export.for_each_lake(found)
   } else {
-    report.text(lakes, shows_groups: asked.format == :groups, merges_thin: asked.merge_thin)
+    report.for_each_lake(found, shows_groups: asked.format == :groups)
   }
 
   if not asked.all_lakes { return out == each_lake.bytes }
   if asked.format == :csv {
-    out == each_lake.bytes + export.all_lakes_rows(lakes, asked.merge_thin).bytes
+    out == each_lake.bytes + export.for_all_lakes(found).bytes
   } else {
-    out == each_lake.bytes + report.all_lakes_text(lakes, asked.merge_thin).bytes
+    out == each_lake.bytes + report.for_all_lakes(found).bytes
   }
 }
 
@@ -82,17 +84,11 @@ fn main() -> u8 {
     return 1
   }
 
-  var output = match options.format {
-    :summary => report.text(lakes, shows_groups: false, merges_thin: options.merge_thin)
-    :groups => report.text(lakes, shows_groups: true, merges_thin: options.merge_thin)
-    :csv => export.to_csv(lakes, options.merge_thin)
-  }
-
-  if options.all_lakes {
-    output += match options.format {
-      :summary | :groups => report.all_lakes_text(lakes, options.merge_thin)
-      :csv => export.all_lakes_rows(lakes, options.merge_thin)
-    }
+  found = results.for_lakes(lakes, options.merge_thin)
+  output = match options.format {
+    :summary => report.render(found, shows_groups: false, adds_all_lakes: options.all_lakes)
+    :groups => report.render(found, shows_groups: true, adds_all_lakes: options.all_lakes)
+    :csv => export.render(found, adds_all_lakes: options.all_lakes)
   }
 
   io.with_stdout(print => print(output)) catch e {

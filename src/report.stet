@@ -1,71 +1,78 @@
 // Lays out each lake's results for people to read.
 import unicode
 import ./all_lakes
-import ./caveats
 import ./groups { Group }
 import ./merging { Grouping }
-import ./results { Figure, Quantity, Scope }
-import ./survey { Lake }
+import ./results { LakeResults, Quantity, Scope }
 import ./total { Total }
 
 const zero_error_note =
   "An error of 0.0 only means that the sampled days agreed, as when no such fish was seen."
 
-pub fn text(lakes: [Lake], shows_groups: Bool, merges_thin: Bool = false) -> Text {
-  claim before Grouping.new(_, merges) { merges == merges_thin }
-
-  lakes.flat_map(lake => sections(Grouping(lake, merges_thin), shows_groups)).join("\n")
+pub fn render(lakes: [LakeResults], shows_groups: Bool, adds_all_lakes: Bool) -> Text {
+  shown = for_each_lake(lakes, shows_groups)
+  if adds_all_lakes { shown + for_all_lakes(lakes) } else { shown }
 }
 
-// This follows `text`, and begins with the blank line between them.
-pub fn all_lakes_text(lakes: [Lake], merges_thin: Bool = false) -> Text {
-  // The table has the totals of every lake, once each, and grouped as was asked.
-  claim before Grouping.new(_, merges) { merges == merges_thin }
-  claim before all_lakes.totals(added) { identical(added.map(grouping => grouping.lake), lakes) }
+pub fn for_each_lake(lakes: [LakeResults], shows_groups: Bool) -> Text {
+  lakes.flat_map(lake => sections(lake, shows_groups)).join("\n")
+}
+
+// This follows `for_each_lake`, and begins with the blank line between them.
+pub fn for_all_lakes(lakes: [LakeResults]) -> Text {
+  // The table has the totals of every lake, once each.
+  claim before all_lakes.totals(added) { identical(added, lakes) }
   claim before totals_table(scope, rows) {
     scope is :all_lakes(added) and any all_lakes.totals(summed) returned found {
       identical(summed, added) and identical(found, rows)
     }
   }
 
-  groupings = lakes.map(lake => Grouping(lake, merges_thin))
-  totals = all_lakes.totals(groupings)
-  var shown = "\n" + totals_table(:all_lakes(groupings), totals)
-  if totals.any(((_, sum)) => sum.has_zero_error()) { shown.add("\n* {zero_error_note}\n") }
+  totals = all_lakes.totals(lakes)
+  var shown = "\n" + totals_table(:all_lakes(lakes), totals)
+  if has_zero_error(totals) { shown.add("\n* {zero_error_note}\n") }
   shown
 }
 
-fn sections(grouping: Grouping, shows_groups: Bool) -> List<Text> {
+fn sections(lake: LakeResults, shows_groups: Bool) -> List<Text> {
   // Every table of totals keeps the rules, for the groups that its title names.
   claim before totals_table(scope, totals) {
     scope is :group(shown, _) | :season(shown)
-      and identical(shown, grouping)
+      and identical(shown, lake.grouping)
       and every (quantity, sum) in totals { results.is_honest_under(scope, sum, quantity) }
   }
 
-  figures = results.figures(grouping)
-  var blocks: List<Text> = [
-    heading(grouping),
-    totals_table(:season(grouping), figures.map(figure => (figure.quantity, figure.season))),
-  ]
+  grouping = lake.grouping
+  season_totals = lake.season_totals()
+  var blocks: List<Text> = [heading(grouping), totals_table(:season(grouping), season_totals)]
+  var shows_zero_error = has_zero_error(season_totals)
   if shows_groups {
     for position, group in grouping.groups {
-      totals = figures.map(figure => (figure.quantity, figure.by_group[position]))
+      totals = lake.group_totals(position)
       blocks.push(totals_table(:group(grouping, group), totals))
+      if has_zero_error(totals) { shows_zero_error = true }
     }
   }
 
   blocks += samples_tables(grouping.groups)
 
-  var notes = caveats.for_lake(grouping)
-  if figures.any(figure => shows_zero_error(figure, shows_groups)) { notes.push(zero_error_note) }
+  var notes = notes_on_groups(lake)
+  if shows_zero_error { notes.push(zero_error_note) }
   if not notes.is_empty() { blocks.push(notes.map(note => "* {note}\n").join("")) }
   blocks
 }
 
-fn shows_zero_error(figure: Figure, shows_groups: Bool) -> Bool {
-  figure.season.has_zero_error()
-    or (shows_groups and figure.by_group.any(sum => sum.has_zero_error()))
+pub fn notes_on_groups(lake: LakeResults) -> List<Text> {
+  var notes = List<Text>()
+  for position, group in lake.grouping.groups {
+    for caveat in lake.caveats[position] { notes.push("{group.label()}: {caveat.sentence}") }
+  }
+
+  notes
+}
+
+fn has_zero_error(totals: [(Quantity, Total)]) -> Bool {
+  totals.any(((_, sum)) => sum.has_zero_error())
 }
 
 fn heading(grouping: Grouping) -> Text {

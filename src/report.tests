@@ -2,10 +2,15 @@ import ./draws { Site, Stratum }
 import ./fixtures { june_lake }
 import ./intake
 import ./model { Answer, Measure, agrees }
+import ./survey { Lake }
+
+fn text_of(lake: Lake, shows_groups: Bool, merges_thin: Bool = false) -> Text {
+  for_each_lake(results.for_lakes([lake], merges_thin), shows_groups)
+}
 
 // The report's lines, with single spaces between their words.
 fn plain_lines(lake: Lake) -> List<Text> {
-  text([lake], shows_groups: true).lines().map(line => line.words().list().join(" "))
+  text_of(lake, shows_groups: true).lines().map(line => line.words().list().join(" "))
 }
 
 test "a lake with no samples is reported, with no numbers" {
@@ -28,7 +33,7 @@ test "a single day never shows zero error, even if nobody was fishing" {
 
 test "the summary warns of an error of zero only if it shows one" {
   weekend: List<Text> = ["06-06,AM,07:00,1", "06-07,AM,07:00,1"]
-  expect text([june_lake(weekend, ["06-06,AM,a,1,2,finished", "06-07,AM,a,1,2,finished"])], false)
+  expect text_of(june_lake(weekend, ["06-06,AM,a,1,2,finished", "06-07,AM,a,1,2,finished"]), false)
     .contains(zero_error_note)
 
   // The weekend's days agree, but a single weekday leaves the season's error unknown.
@@ -36,8 +41,8 @@ test "the summary warns of an error of zero only if it shows one" {
     ["06-01,AM,07:00,1", "06-06,AM,07:00,1", "06-07,AM,07:00,1"],
     ["06-01,AM,a,1,2,finished"],
   )
-  expect not text([lake], shows_groups: false).contains(zero_error_note)
-  expect text([lake], shows_groups: true).contains(zero_error_note)
+  expect not text_of(lake, shows_groups: false).contains(zero_error_note)
+  expect text_of(lake, shows_groups: true).contains(zero_error_note)
 }
 
 test "an error is taken for zero just when it's shown as 0.0, even a hair from 0.05" {
@@ -113,7 +118,7 @@ test "every table matches the model, and each gap has its note" (seed: u32) {
   survey = draws.survey(seed, is_long: merges_thin)
   lakes = intake.read_survey(survey.files())
   for number, site in survey.sites {
-    report = text([lakes[number]], shows_groups: true, merges_thin: merges_thin)
+    report = text_of(lakes[number], shows_groups: true, merges_thin: merges_thin)
     holidays = site.first_day.through(site.last_day).filter(date => survey.holidays.has(date))
     listed = if holidays.is_empty() { "none" } else { holidays.map(date => "{date}").join(", ") }
     expect report.lines()[1] == "Holidays counted as weekend days: {listed}"
@@ -159,7 +164,7 @@ test "every table matches the model, and each gap has its note" (seed: u32) {
 test "the table of all lakes matches the model, and has no note but on a zero error" (seed: u32) {
   merges_thin = each(false, true)
   survey = draws.chain(seed, is_long: merges_thin)
-  added = all_lakes_text(intake.read_survey(survey.files()), merges_thin)
+  added = for_all_lakes(results.for_lakes(intake.read_survey(survey.files()), merges_thin))
   groups = survey.sites.flat_map(site => model.groups(site, merges_thin))
   expect added.starts_with("\nAll lakes  ")
   rows = table_in(added[1..], "All lakes")

@@ -1,6 +1,7 @@
-// Works out all of a lake's figures, for any report to lay out.
+// Works out each lake's figures and warnings once, for any report to lay out or add up.
 import unicode
 import ./calendar { DayType, season_length }
+import ./caveats { Caveat }
 import ./estimate { Estimate }
 import ./expansion
 import ./groups { Group }
@@ -12,10 +13,61 @@ import ./total { Part, Total }
 pub type Quantity = hours | fish(Target)
 
 // What a total adds up.
-pub type Scope = group(read Grouping, read Group) | season(read Grouping) | all_lakes([Grouping])
+pub type Scope = group(read Grouping, read Group) | season(read Grouping) | all_lakes([LakeResults])
 
-// `by_group` is in the order of the lake's groups.
-pub data Figure { quantity: Quantity, season: Total, by_group: List<Total> }
+// `season` adds up `parts`, which are in the order of the lake's groups.
+pub data Figure { quantity: Quantity, season: Total, parts: List<Part> }
+
+fn Figure.group_total(self, position: Int) -> Total { total.add_up([@parts[position]]) }
+
+pub type LakeResults {
+  pub readonly grouping: Grouping,
+  pub readonly figures: List<Figure>,
+  pub readonly caveats: List<List<Caveat>>,  // in the order of the lake's groups
+}
+  claim every found in @figures { is_honest_figure(found, @grouping) }
+  claim every found in @figures { has_own_estimates(found, @grouping) }
+  claim @caveats.size == @grouping.groups.size
+    and every at, group in @grouping.groups { @caveats[at] == caveats.for_group(group) }
+
+pub fn for_lakes(lakes: [Lake], merges_thin: Bool = false) -> List<LakeResults> {
+  // Each lake is there once, grouped as was asked, and with all of its figures.
+  claim result.size == lakes.size
+  claim every at, lake in lakes { identical(result[at].grouping, Grouping(lake, merges_thin)) }
+  claim every found in result { identical(found.figures, figures(found.grouping)) }
+
+  lakes.map(lake => LakeResults(Grouping(lake, merges_thin)))
+}
+
+fn LakeResults.new(take grouping: Grouping) -> LakeResults {
+  claim identical(result.grouping, old grouping)
+  claim identical(result.figures, figures(result.grouping))
+
+  LakeResults {
+    figures: figures(grouping),
+    caveats: grouping.groups.map(group => caveats.for_group(group)),
+    grouping,
+  }
+}
+
+pub fn LakeResults.season_totals(self) -> List<(Quantity, Total)> {
+  claim every (quantity, sum) in result { is_honest(sum, @grouping.groups, quantity) }
+
+  @figures.map(found => (found.quantity, found.season))
+}
+
+pub fn LakeResults.group_totals(self, position: Int) -> List<(Quantity, Total)> {
+  require 0 <= position < @grouping.groups.size
+
+  // A group has each of the season's figures, and shows its own estimate.
+  spec group = @grouping.groups[position]
+  claim result.map(row => row.0) == @figures.map(found => found.quantity)
+  claim every (quantity, sum) in result {
+    is_honest(sum, [group], quantity) and is_sum_of(sum, [group], quantity)
+  }
+
+  @figures.map(found => (found.quantity, found.group_total(position)))
+}
 
 pub fn figures(grouping: Grouping) -> List<Figure> {
   // No figure is missing.
@@ -50,7 +102,7 @@ pub fn quantities_for(names: Set<Text>) -> List<Quantity> {
   quantities
 }
 
-pub fn parts_of(groups: [Group], quantity: Quantity) -> List<Part> {
+fn parts_of(groups: [Group], quantity: Quantity) -> List<Part> {
   claim are_shares(result, groups, quantity)
   claim every at, group in groups { identical(result[at].estimate, estimate_of(group, quantity)) }
 
@@ -69,31 +121,26 @@ fn figure(grouping: Grouping, take quantity: Quantity) -> Figure {
 
   parts = parts_of(grouping.groups, quantity)
   season = total.add_up(parts)
-  by_group = parts.map(part => total.add_up([part]))
 
   spec groups = grouping.groups
   prove parts.size == groups.size
   prove every at, group in groups { is_share(parts[at], group, quantity) }
   proof shares_add_up(parts, groups, quantity, season)
-  prove every at, group in groups { is_honest(by_group[at], [group], quantity) } by {
-    shares_add_up([parts[at]], [group], quantity, by_group[at])
-  }
-
   prove every at, group in groups { identical(parts[at].estimate, estimate_of(group, quantity)) }
   prove identical(
     parts.filter_map(part => part.estimate.value()),
     groups.filter_map(group => estimate_of(group, quantity).value()),
   )
-  Figure { quantity, season, by_group }
+  Figure { quantity, season, parts }
 }
 
-// The season adds up each group's estimate, once, and each group shows its own.
+// The season adds up each group's estimate, once, and each group has its own.
 spec fn has_own_estimates(found: Figure, grouping: Grouping) -> Bool {
   groups = grouping.groups
   is_sum_of(found.season, groups, found.quantity)
-    and found.by_group.size == groups.size
+    and found.parts.size == groups.size
     and every position, group in groups {
-      is_sum_of(found.by_group[position], [group], found.quantity)
+      identical(found.parts[position].estimate, estimate_of(group, found.quantity))
     }
 }
 
@@ -126,10 +173,7 @@ pub spec fn is_honest_figure(found: Figure, grouping: Grouping) -> Bool {
   groups = grouping.groups
   found.season.days == season_length(grouping.lake.season)
     and is_honest(found.season, groups, found.quantity)
-    and found.by_group.size == groups.size
-    and every position, group in groups {
-      is_honest(found.by_group[position], [group], found.quantity)
-    }
+    and are_shares(found.parts, groups, found.quantity)
 }
 
 // The spec's rules for a total of these groups, in terms of what the clerks recorded.
@@ -153,8 +197,7 @@ pub spec fn is_honest_under(scope: Scope, sum: Total, quantity: Quantity) -> Boo
       identical(group, named) and is_honest(sum, [group], quantity)
     }
     :season(grouping) => is_honest(sum, grouping.groups, quantity)
-    :all_lakes(groupings) =>
-      is_honest(sum, groupings.flat_map(grouping => grouping.groups), quantity)
+    :all_lakes(lakes) => is_honest(sum, lakes.flat_map(lake => lake.grouping.groups), quantity)
   }
 }
 

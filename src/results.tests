@@ -38,9 +38,9 @@ test "every figure matches the model" (seed: u32) {
     for figure in found {
       measure = measure_of(figure.quantity)
       expect_answer(figure.season, model.answer(groups, measure))
-      expect figure.by_group.size == groups.size
+      expect figure.parts.size == groups.size
       for position, months in groups {
-        expect_answer(figure.by_group[position], model.answer([months], measure))
+        expect_answer(figure.group_total(position), model.answer([months], measure))
       }
     }
   }
@@ -50,7 +50,7 @@ test "every total for all lakes matches the model" (seed: u32) {
   merges_thin = each(false, true)
   survey = draws.chain(seed, is_long: merges_thin)
   lakes = intake.read_survey(survey.files())
-  found = all_lakes.totals(lakes.map(lake => Grouping(lake, merges_thin)))
+  found = all_lakes.totals(for_lakes(lakes, merges_thin))
   groups = survey.sites.flat_map(site => model.groups(site, merges_thin))
   expect found.map(((quantity, _)) => measure_of(quantity)) == model.measures(survey.sites)
   for (quantity, sum) in found {
@@ -119,7 +119,7 @@ test "an interview with no catch raises no figure of the same groups, and leaves
   for position, label in groups_after {
     position_before = groups_before.find(label) else continue
     for row, figure in after {
-      expect is_no_higher(figure.by_group[position], before[row].by_group[position_before])
+      expect is_no_higher(figure.group_total(position), before[row].group_total(position_before))
     }
   }
 

@@ -1,6 +1,6 @@
 import random { Rng }
 import ./draws
-import ./export
+import ./fixtures { csv_report }
 import ./intake { Files }
 
 // Notes as a spreadsheet saves them, and as people type them into a text file.
@@ -33,19 +33,17 @@ fn with_column(text: Str, notes: [Str], edit rng: Rng) -> Text {
   rows.map(row => row.join(",")).join("\n")
 }
 
-fn report_of(files: Files) -> Text { export.to_csv(intake.read_survey(files)) }
-
 test "notes that a spreadsheet saved are accepted, and change no figure" (seed: u32) {
   files = draws.survey(seed).files()
-  expect report_of(with_notes(files, saved_notes, seed)) == report_of(files)
+  expect csv_report(with_notes(files, saved_notes, seed)) == csv_report(files)
 }
 
 test "whatever is typed in an ignored column, the survey is refused or no figure changes" (
   seed: u32,
 ) {
   files = draws.survey(seed).files()
-  found = report_of(with_notes(files, typed_notes, seed)) catch _ { return }
-  expect found == report_of(files)
+  found = csv_report(with_notes(files, typed_notes, seed)) catch _ { return }
+  expect found == csv_report(files)
 }
 
 data NumberedRow { number: Int }
