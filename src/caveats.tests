@@ -1,9 +1,9 @@
 import ./fixtures { Sketch, june_lake }
 import ./report
-import ./results
+import ./results { LakeResults }
 import ./survey { Lake }
 
-fn notes(lake: Lake) -> List<Text> { report.notes_on_groups(results.for_lakes([lake])[0]) }
+fn notes(lake: Lake) -> List<Text> { report.notes_on_groups(LakeResults(lake)) }
 
 test "groups with no sampled day, or just one, are named" {
   expect notes(june_lake(["06-01,AM,07:00,2"], ["06-01,AM,a,1,2,finished"])) == [

@@ -11,12 +11,8 @@ const header: List<Text> = [
   "standard_error", "margin_95", "standard_error_at_least", "days", "days_covered", "notes",
 ]
 
-pub fn render(lakes: [LakeResults], adds_all_lakes: Bool) -> Text {
-  shown = for_each_lake(lakes)
-  if adds_all_lakes { shown + for_all_lakes(lakes) } else { shown }
-}
-
-pub fn for_each_lake(lakes: [LakeResults]) -> Text {
+// The header comes before the first lake.
+pub fn for_lake(lake: LakeResults, is_first: Bool) -> Text {
   // Every row but the header shows a total that keeps the rules, for the groups that it names.
   claim before csv.Writer.write_row(_, cells) { cells == header or last row returned cells }
   claim before row(scope, quantity, sum, _) { results.is_honest_under(scope, sum, quantity) }
@@ -27,25 +23,23 @@ pub fn for_each_lake(lakes: [LakeResults]) -> Text {
   }
 
   var writer = new_writer()
-  writer.write_row(header)
-  for lake in lakes {
-    season_kinds = kinds_at(lake)
-    for (quantity, sum) in lake.season_totals() {
-      writer.write_row(row(:season(lake.grouping), quantity, sum, season_kinds))
-    }
+  if is_first { writer.write_row(header) }
+  season_kinds = kinds_at(lake)
+  for (quantity, sum) in lake.season_totals() {
+    writer.write_row(row(:season(lake.grouping), quantity, sum, season_kinds))
+  }
 
-    for position, group in lake.grouping.groups {
-      kinds = kinds_of(lake.caveats[position])
-      for (quantity, sum) in lake.group_totals(position) {
-        writer.write_row(row(:group(lake.grouping, group), quantity, sum, kinds))
-      }
+  for position, group in lake.grouping.groups {
+    kinds = kinds_of(lake.caveats[position])
+    for (quantity, sum) in lake.group_totals(position) {
+      writer.write_row(row(:group(lake.grouping, group), quantity, sum, kinds))
     }
   }
 
   writer.take_text()
 }
 
-// These follow the rows of `for_each_lake`, under its header.
+// These follow the last lake's rows, under the same header.
 pub fn for_all_lakes(lakes: [LakeResults]) -> Text {
   // Each row shows a total of every lake, once each.
   claim before all_lakes.totals(added) { identical(added, lakes) }

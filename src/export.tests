@@ -7,7 +7,7 @@ import ./report
 import ./survey { Lake }
 
 fn csv_of(lakes: [Lake], merges_thin: Bool = false) -> Text {
-  for_each_lake(results.for_lakes(lakes, merges_thin))
+  List.filled_by(lakes.size, at => for_lake(LakeResults(lakes[at], merges_thin), at == 0)).join("")
 }
 
 test "what isn't known is blank" {
@@ -123,7 +123,7 @@ table Word          | phrase: Str                         | is_on_hours: Bool {
 
 // Each note that the text report gives a group, as the group's label and the note's word.
 fn notes_in_text(lake: Lake, merges_thin: Bool) -> List<(Text, Word)> {
-  text = report.for_each_lake(results.for_lakes([lake], merges_thin), shows_groups: true)
+  text = report.for_lake(LakeResults(lake, merges_thin), is_first: true, shows_groups: true)
   text.lines().filter_map(line => {
     (label, note) = (try line.strip_prefix("* ")).cut(':')
     wording = try note
@@ -170,7 +170,8 @@ test "no error is shown as zero without a warning" (seed: u32) {
   merges_thin = each(false, true)
   survey = draws.survey(seed, is_long: merges_thin)
   lakes = intake.read_survey(survey.files())
-  for cells in csv.rows(render(results.for_lakes(lakes, merges_thin), adds_all_lakes: true), ',') {
+  text = csv_of(lakes, merges_thin) + for_all_lakes(results.for_lakes(lakes, merges_thin))
+  for cells in csv.rows(text, ',') {
     if cells[8..11].has("0.00") { expect cells[13].ends_with("zero_error") }
   }
 }

@@ -2,7 +2,7 @@
 import ./estimate { Estimate }
 import ./export
 import ./intake { Files }
-import ./results
+import ./results { LakeResults }
 import ./survey { Lake }
 
 pub const lakes_header = "lake,first_day,last_day\n"
@@ -67,8 +67,11 @@ pub const small_survey = Sketch {
   catches: ["06-01,1,Bass,1,0"],
 }
 
+// Every lake's rows, without the header.
 pub fn csv_report(files: Files) -> Text {
-  export.for_each_lake(results.for_lakes(intake.read_survey(files)))
+  intake.read_survey(files)
+    .map(lake => export.for_lake(LakeResults(lake), is_first: false))
+    .join("")
 }
 
 pub fn expect_estimate(found: Estimate, value: F64, standard_error: F64, degrees_of_freedom: Int) {

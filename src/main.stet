@@ -7,7 +7,7 @@ import system
 import ./export
 import ./intake
 import ./report
-import ./results
+import ./results { LakeResults }
 import ./survey { Lake }
 
 // Estimates each lake's hours fished and catch for a season, from angler counts and interviews.
@@ -42,20 +42,54 @@ fn read_if_present(folder: Path, name: Str) -> Text? {
   io.read_text("{folder}/{name}")
 }
 
-// `--all-lakes` has no say in the first part, and only adds the second.
-spec fn is_report(out: [u8], lakes: [Lake], asked: Options) -> Bool {
-  found = results.for_lakes(lakes, asked.merge_thin)
-  each_lake = if asked.format == :csv {
-    export.for_each_lake(found)
-  } else {
-    report.for_each_lake(found, shows_groups: asked.format == :groups)
+// Estimates each lake once, and writes the report with one format's two functions. A lake's results
+// can be far larger than its rows, so they're kept only if they'll be added up.
+fn render(
+  lakes: [Lake],
+  options: Options,
+  for_lake: fn(LakeResults, Bool) -> Text,
+  for_all_lakes: fn([LakeResults]) -> Text,
+) -> Text {
+  claim if results.for_lakes(lakes, options.merge_thin) returns estimated {
+    each_lake = range_list(0, lakes.size).flat_map(at => for_lake(estimated[at], at == 0).bytes)
+    if options.all_lakes {
+      result.bytes == each_lake + for_all_lakes(estimated).bytes
+    } else {
+      result.bytes == each_lake
+    }
   }
 
-  if not asked.all_lakes { return out == each_lake.bytes }
-  if asked.format == :csv {
-    out == each_lake.bytes + export.for_all_lakes(found).bytes
+  var output = "", kept = List<LakeResults>()
+  for position, lake in lakes {
+    invariant if results.for_lakes(lakes, options.merge_thin) returns estimated {
+      output.bytes == range_list(0, position).flat_map(at => for_lake(estimated[at], at == 0).bytes)
+        and if options.all_lakes { identical(kept, estimated[..position]) }
+    }
+
+    found = LakeResults(lake, options.merge_thin)
+    is_first = position == 0
+    output += for_lake(found, is_first)
+    if options.all_lakes { kept.push(found) }
+  }
+
+  if options.all_lakes { output += for_all_lakes(kept) }
+  output
+}
+
+// `--all-lakes` has no say in the first part, and only adds the second.
+spec fn is_report(out: [u8], found: [LakeResults], asked: Options) -> Bool {
+  positions = range_list(0, found.size)
+  each_lake = if asked.format == :csv {
+    positions.flat_map(at => export.for_lake(found[at], at == 0).bytes)
   } else {
-    out == each_lake.bytes + report.for_all_lakes(found).bytes
+    positions.flat_map(at => report.for_lake(found[at], at == 0, asked.format == :groups).bytes)
+  }
+
+  if not asked.all_lakes { return out == each_lake }
+  if asked.format == :csv {
+    out == each_lake + export.for_all_lakes(found).bytes
+  } else {
+    out == each_lake + report.for_all_lakes(found).bytes
   }
 }
 
@@ -72,7 +106,10 @@ fn main() -> u8 {
   claim if result == 0 {
     every cli.read<Options>(_) returned asked {
       every intake.read_survey(_) returned lakes {
-        io.printed() is some(out) and is_report(out, lakes, asked)
+        io.printed() is some(out)
+          and if results.for_lakes(lakes, asked.merge_thin) returns found {
+            is_report(out, found, asked)
+          }
       }
     }
   }
@@ -84,11 +121,14 @@ fn main() -> u8 {
     return 1
   }
 
-  found = results.for_lakes(lakes, options.merge_thin)
   output = match options.format {
-    :summary => report.render(found, shows_groups: false, adds_all_lakes: options.all_lakes)
-    :groups => report.render(found, shows_groups: true, adds_all_lakes: options.all_lakes)
-    :csv => export.render(found, adds_all_lakes: options.all_lakes)
+    :summary | :groups => render(
+      lakes,
+      options,
+      (lake, is_first) => report.for_lake(lake, is_first, shows_groups: options.format == :groups),
+      report.for_all_lakes,
+    )
+    :csv => render(lakes, options, export.for_lake, export.for_all_lakes)
   }
 
   io.with_stdout(print => print(output)) catch e {

@@ -9,16 +9,13 @@ import ./total { Total }
 const zero_error_note =
   "An error of 0.0 only means that the sampled days agreed, as when no such fish was seen."
 
-pub fn render(lakes: [LakeResults], shows_groups: Bool, adds_all_lakes: Bool) -> Text {
-  shown = for_each_lake(lakes, shows_groups)
-  if adds_all_lakes { shown + for_all_lakes(lakes) } else { shown }
+// A blank line comes before every lake but the first.
+pub fn for_lake(lake: LakeResults, is_first: Bool, shows_groups: Bool) -> Text {
+  shown = sections(lake, shows_groups).join("\n")
+  if is_first { shown } else { "\n" + shown }
 }
 
-pub fn for_each_lake(lakes: [LakeResults], shows_groups: Bool) -> Text {
-  lakes.flat_map(lake => sections(lake, shows_groups)).join("\n")
-}
-
-// This follows `for_each_lake`, and begins with the blank line between them.
+// This follows the last lake, and begins with the blank line between them.
 pub fn for_all_lakes(lakes: [LakeResults]) -> Text {
   // The table has the totals of every lake, once each.
   claim before all_lakes.totals(added) { identical(added, lakes) }
@@ -191,10 +188,10 @@ fn samples_row(group: Group) -> List<Text> {
 }
 
 // The first column holds labels, and the rest hold numbers.
-fn table_of(take headings: List<Text>, rows: [List<Text>]) -> Text {
+fn table_of(take headings: List<Text>, take rows: List<List<Text>>) -> Text {
   alignments =
     List.filled_by(headings.size, column => if column == 0 { unicode.Align.left } else { :right })
   var lines: List<List<Text>> = [headings]
-  lines.extend(rows)
+  lines.append(rows)
   unicode.format_table(lines, alignments)
 }

@@ -5,7 +5,7 @@ import ./model { Answer, Measure, agrees }
 import ./survey { Lake }
 
 fn text_of(lake: Lake, shows_groups: Bool, merges_thin: Bool = false) -> Text {
-  for_each_lake(results.for_lakes([lake], merges_thin), shows_groups)
+  for_lake(LakeResults(lake, merges_thin), is_first: true, shows_groups: shows_groups)
 }
 
 // The report's lines, with single spaces between their words.

@@ -30,24 +30,25 @@ pub type LakeResults {
   claim @caveats.size == @grouping.groups.size
     and every at, group in @grouping.groups { @caveats[at] == caveats.for_group(group) }
 
-pub fn for_lakes(lakes: [Lake], merges_thin: Bool = false) -> List<LakeResults> {
-  // Each lake is there once, grouped as was asked, and with all of its figures.
-  claim result.size == lakes.size
-  claim every at, lake in lakes { identical(result[at].grouping, Grouping(lake, merges_thin)) }
-  claim every found in result { identical(found.figures, figures(found.grouping)) }
-
-  lakes.map(lake => LakeResults(Grouping(lake, merges_thin)))
-}
-
-fn LakeResults.new(take grouping: Grouping) -> LakeResults {
-  claim identical(result.grouping, old grouping)
+pub fn LakeResults.new(lake: Lake, merges_thin: Bool = false) -> LakeResults {
+  // The lake is grouped as was asked, and has all of its figures.
+  claim identical(result.grouping, Grouping(lake, merges_thin))
   claim identical(result.figures, figures(result.grouping))
 
-  LakeResults {
-    figures: figures(grouping),
-    caveats: grouping.groups.map(group => caveats.for_group(group)),
-    grouping,
-  }
+  grouping = Grouping(lake, merges_thin)
+  by_group = grouping.groups.map(group => caveats.for_group(group))
+  prove by_group.size == grouping.groups.size
+  prove every at, group in grouping.groups { by_group[at] == caveats.for_group(group) }
+  found = figures(grouping)
+  LakeResults { grouping, figures: found, caveats: by_group }
+}
+
+// For claims and tests. The command estimates one lake at a time, which takes less memory.
+pub fn for_lakes(lakes: [Lake], merges_thin: Bool = false) -> List<LakeResults> {
+  claim result.size == lakes.size
+  claim every at, lake in lakes { identical(result[at], LakeResults(lake, merges_thin)) }
+
+  lakes.map(lake => LakeResults(lake, merges_thin))
 }
 
 pub fn LakeResults.season_totals(self) -> List<(Quantity, Total)> {
