@@ -163,19 +163,19 @@ fn total_cells(sum: Total) -> List<Text> {
 
   claim if sum.error is :at_least(bound) { result[4] == number(bound) } else { result[4] == "" }
 
-  days: List<Text> = ["{sum.days}", "{sum.days_covered}"]
-  var cells: List<Text> = ["unestimated", ""]
-  if sum.value is some(value) {
-    cells = [if sum.days_covered == sum.days { "complete" } else { "partial" }, number(value)]
+  (status, estimate): (Text, Text) = if sum.value is some(value) {
+    (if sum.days_covered == sum.days { "complete" } else { "partial" }, number(value))
+  } else {
+    ("unestimated", "")
   }
 
-  errors: List<Text> = match sum.error {
-    :unknown => ["", "", ""]
-    :at_least(bound) => ["", "", number(bound)]
-    :measured(error, margin) => [number(error), number(margin), ""]
+  (standard_error, margin_95, at_least): (Text, Text, Text) = match sum.error {
+    :unknown => ("", "", "")
+    :at_least(bound) => ("", "", number(bound))
+    :measured(error, margin) => (number(error), number(margin), "")
   }
 
-  cells + errors + days
+  [status, estimate, standard_error, margin_95, at_least, "{sum.days}", "{sum.days_covered}"]
 }
 
 fn number(value: F64) -> Text { value.to_fixed(2) }
