@@ -21,7 +21,7 @@
 - A lake has one season, and the holidays apply to every lake.
 - A holidays.csv that's a broken link, or is named in capitals on a disk where case matters, stops the run as any unreadable file does.
 - A holiday or a row of shifts.csv that matches no day of a season is allowed and has no effect, and so is a repeated holiday.
-- A day's shifts can't overlap, and hours that are in no shift aren't estimated. Every row of shifts.csv that matches a group applies to it, and none overrides another.
+- A day's shifts can't overlap. Every row of shifts.csv that matches a group applies to it, and none overrides another.
 - Counts at 24:00 and 00:00 are the same count, unless the shift lasts all day.
 - A day's probabilities may add up to anything from 0.99 to 1.01, and are scaled to 1. They're rounded to six places.
 - These rows are refused: a count outside its season or its shift, an interview in a shift with no count, a catch with no interview, an interview with no anglers or no hours, and a second row for the same lake, shift, count, interview or catch.
