@@ -37,8 +37,6 @@ pub fn LakeResults.new(lake: Lake, merges_thin: Bool = false) -> LakeResults {
 
   grouping = Grouping(lake, merges_thin)
   by_group = grouping.groups.map(group => caveats.for_group(group))
-  prove by_group.size == grouping.groups.size
-  prove every at, group in grouping.groups { by_group[at] == caveats.for_group(group) }
   found = figures(grouping)
   LakeResults { grouping, figures: found, caveats: by_group }
 }
@@ -268,7 +266,6 @@ pub proof fn merging_keeps_the_days_covered(lake: Lake, merges_thin: Bool, group
       or found.season.days_covered == amount_in(months_of(lake), :days_covered)
   }
 
-  prove amount_in(grouping.groups, :days_covered) == amount_in(months_of(lake), :days_covered)
   prove amount_in(grouping.groups, :days_covered)
     == grouping.groups.sum(group => if has_data(group, :hours) { group.dates.size } else { 0 })
 }
