@@ -106,23 +106,25 @@ fn row(scope: Scope, quantity: Quantity, sum: Total, kinds: [Kind]) -> List<Text
   claim result.size == 14 and result[6..13] == total_cells(sum)
   claim result[13] == warnings(quantity, sum, kinds).join(" ")
 
-  place: List<Text> = match scope {
-    :group(grouping, group) => [
-      grouping.lake.name,
-      "group",
-      group.months_label(),
-      group.day_type.name,
-    ]
-    :season(grouping) => [grouping.lake.name, "season", "", ""]
-    :all_lakes(_) => ["", "all_lakes", "", ""]
+  var cells = List<Text>()
+  cells.reserve(header.size)
+  match scope {
+    :group(grouping, group) =>
+      cells.append([grouping.lake.name, "group", group.months_label(), group.day_type.name])
+    :season(grouping) => cells.append([grouping.lake.name, "season", "", ""])
+    :all_lakes(_) => cells.append(["", "all_lakes", "", ""])
   }
 
-  measure: List<Text> = match quantity {
-    :hours => ["hours", ""]
-    :fish(target) => [target.fate.name, target.species else ""]
+  (measure, species): (Str, Str) = match quantity {
+    :hours => ("hours", "")
+    :fish(target) => (target.fate.name, target.species else "")
   }
 
-  place + measure + total_cells(sum) + [warnings(quantity, sum, kinds).join(" ")]
+  cells.push(measure)
+  cells.push(species)
+  cells.append(total_cells(sum))
+  cells.push(warnings(quantity, sum, kinds).join(" "))
+  cells
 }
 
 // `kinds` are those of the groups that the total adds up, in any order and with any repeats.
